@@ -1,0 +1,105 @@
+// The exact rules for reach, viewing angle and glare. They work in the screen's own frame, where
+// the touch area is a rectangle around the origin, however the screen is mounted.
+
+// No two things in a plan are 100 meters apart.
+pub type Offset = Int where -1_000_000 <= it <= 1_000_000
+pub type Extent = Int where 0 <= it <= 1_000_000
+
+// The tangent of an angle, in millionths.
+pub const slope_scale = 1_000_000
+pub type Slope = Int where 0 <= it <= 100 * slope_scale
+
+pub data Area { half_width: Extent, half_height: Extent }
+
+// A place in line with the middle of the screen. `up` runs along the glass toward its top edge, and
+// `out` is straight out from the glass.
+pub data Place { up: Offset, out: Offset }
+
+// A point on the glass.
+pub data Spot { across: Offset, up: Offset }
+
+pub spec fn Area.has(self, spot: Spot) -> Bool {
+  spot.across.abs() <= @half_width and spot.up.abs() <= @half_height
+}
+
+pub fn Area.farthest_corner(self, from: Place) -> Spot {
+  Spot { across: @half_width, up: if from.up > 0 { -@half_height } else { @half_height } }
+}
+
+// The square of the distance along the glass, from the point straight in front of a place.
+pub fn sideways_squared(from: Place, spot: Spot) -> Int {
+  spot.across * spot.across + (spot.up - from.up) * (spot.up - from.up)
+}
+
+pub fn can_touch(shoulder: Place, reach: Extent, spot: Spot) -> Bool {
+  sideways_squared(shoulder, spot) + shoulder.out * shoulder.out <= reach * reach
+}
+
+// The sight lines that are within the limit form a cone, which meets the glass in a circle.
+pub fn can_see(eye: Place, limit: Slope, spot: Spot) -> Bool {
+  radius = eye.out * limit / slope_scale
+  eye.out > 0 and sideways_squared(eye, spot) <= radius * radius
+}
+
+pub fn Area.is_in_reach(self, shoulder: Place, reach: Extent) -> Bool {
+  claim result == every spot: Spot {
+    if @has(spot) { can_touch(shoulder, reach, spot) }
+  }
+
+  proof no_spot_is_farther(self, shoulder)
+  can_touch(shoulder, reach, @farthest_corner(shoulder))
+}
+
+pub fn Area.is_in_view(self, eye: Place, limit: Slope) -> Bool {
+  claim result == every spot: Spot {
+    if @has(spot) { can_see(eye, limit, spot) }
+  }
+
+  proof no_spot_is_farther(self, eye)
+  can_see(eye, limit, @farthest_corner(eye))
+}
+
+proof fn no_spot_is_farther(area: Area, from: Place) {
+  spec corner = area.farthest_corner(from)
+  claim area.has(corner)
+  claim every spot: Spot {
+    if area.has(spot) {
+      sideways_squared(from, spot) <= sideways_squared(from, corner)
+    }
+  }
+}
+
+// A lamp's reflection is at (eye.up * lamp.out + lamp.up * eye.out) / (eye.out + lamp.out). This is
+// how far that is above `up`, times the divisor, so its sign needs no rounding.
+pub fn reflection_above(eye: Place, lamp: Place, up: Offset) -> Int {
+  (eye.up - up) * lamp.out + (lamp.up - up) * eye.out
+}
+
+// Whether the eye sees, in the touch area, the point of a light that's a weighted mean of its ends.
+pub spec fn Area.mirrors_point(
+  self,
+  eye: Place,
+  a: Place,
+  b: Place,
+  of_a: Extent,
+  of_b: Extent,
+) -> Bool {
+  lamp_up = of_a * a.up + of_b * b.up
+  lamp_out = of_a * a.out + of_b * b.out
+  divisor = (of_a + of_b) * eye.out + lamp_out
+  eye.out > 0
+    and lamp_out > 0
+    and (eye.up * lamp_out + lamp_up * eye.out).abs() <= @half_height * divisor
+}
+
+// Whether the eye sees any of the light that runs from `a` to `b` reflected in the touch area.
+pub fn Area.mirrors(self, eye: Place, a: Place, b: Place) -> Bool {
+  claim result or every of_a: Extent {
+    every of_b: Extent { not @mirrors_point(eye, a, b, of_a, of_b) }
+  }
+
+  if eye.out <= 0 or (a.out <= 0 and b.out <= 0) { return false }
+  (top, bottom) = (@half_height, -@half_height)
+  if reflection_above(eye, a, top) > 0 and reflection_above(eye, b, top) > 0 { return false }
+  not (reflection_above(eye, a, bottom) < 0 and reflection_above(eye, b, bottom) < 0)
+}
