@@ -1,0 +1,68 @@
+// Plans that the tests share.
+import random
+import ./plan { Light, Mount, Plan, Screen, Setting, Shelf, Traveler }
+import ./units { cm, degree }
+
+pub fn at(centimeters: Int, degrees: Int) -> Setting {
+  Setting { height: centimeters * cm, tilt: degrees * degree }
+}
+
+pub const sam = Traveler {
+  name: "Sam",
+  posture: :seated,
+  eye_height: 120 * cm,
+  reach: 60 * cm,
+  gap: 20 * cm,
+}
+
+pub const tia = Traveler {
+  name: "Tia",
+  posture: :standing,
+  eye_height: 160 * cm,
+  reach: 70 * cm,
+  gap: 20 * cm,
+}
+
+// The numbers are round, so that answers can be worked out by hand. Both travelers are 40 cm from
+// the pivot, and the touch area goes 20 cm to each side and 10 cm up and down.
+pub const simple = Plan {
+  screen: Screen { width: 40 * cm, height: 20 * cm },
+  shelf: Shelf { depth: 20 * cm, height: 80 * cm },
+  mount: Mount { holes: [100 * cm, 120 * cm, 140 * cm], stops: [0, 20 * degree, 40 * degree] },
+  light: Light { distance: 100 * cm, height: 300 * cm, width: 40 * cm },
+  view_limit: 45 * degree,
+  shoulder_drop: 20 * cm,
+  travelers: [sam, tia],
+}
+
+// A plan like a real one. In a plan that's generated from its type, nearly every setting fails.
+pub fn likely_plan(seed: u64) -> Plan {
+  var dice = random.new(seed)
+  var travelers = List<Traveler>()
+  for number in 0..=dice.below(3) {
+    travelers.push(Traveler {
+      name: "Traveler {number}",
+      posture: :standing,
+      eye_height: 95 * cm + dice.below(90 * cm),
+      reach: 55 * cm + dice.below(40 * cm),
+      gap: 10 * cm + dice.below(25 * cm),
+    })
+  }
+
+  Plan {
+    screen: Screen { width: 15 * cm + dice.below(30 * cm), height: 15 * cm + dice.below(30 * cm) },
+    shelf: Shelf { depth: dice.below(35 * cm), height: 60 * cm + dice.below(35 * cm) },
+    mount: Mount {
+      holes: List.filled_by(4, _ => 85 * cm + dice.below(55 * cm)),
+      stops: List.filled_by(4, _ => dice.below(70 * degree) - 10 * degree),
+    },
+    light: Light {
+      distance: dice.below(500 * cm) - 150 * cm,
+      height: 240 * cm + dice.below(200 * cm),
+      width: 10 * cm + dice.below(150 * cm),
+    },
+    view_limit: 35 * degree + dice.below(30 * degree),
+    shoulder_drop: 15 * cm + dice.below(10 * cm),
+    travelers,
+  }
+}

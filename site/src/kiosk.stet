@@ -1,0 +1,110 @@
+// Puts the screen, the light and the travelers in the room, and turns them into the screen's frame.
+// This is where the trigonometry is, and each place is rounded to a tenth of a millimeter.
+import ./plan { Light, Plan, Setting, Shelf, Traveler }
+import ./touch_area { Area, Offset, Place, Slope, slope_scale }
+import ./units { degree }
+
+// A point in the side view. x is from the pivot toward the traveler, and y is up from the floor.
+pub data Point { x: F64, y: F64 }
+
+pub fn Point.toward(self, other: Point, share: F64) -> Point {
+  Point { x: @x + (other.x - @x) * share, y: @y + (other.y - @y) * share }
+}
+
+pub fn radians(angle: Int) -> F64 { (F64(angle) / F64(degree)).to_radians() }
+
+pub fn nearest(amount: F64) -> Int { amount.round().to_int() else panic("a measure is finite") }
+
+// The plane of the glass.
+pub data Pose { height: F64, sine: F64, cosine: F64 }
+
+pub fn Pose.new(setting: Setting) -> Pose {
+  tilt = radians(setting.tilt)
+  Pose { height: F64(setting.height), sine: tilt.sin(), cosine: tilt.cos() }
+}
+
+pub fn Pose.up(self, point: Point) -> F64 { (point.y - @height) * @cosine - point.x * @sine }
+pub fn Pose.out(self, point: Point) -> F64 { (point.y - @height) * @sine + point.x * @cosine }
+
+pub fn Pose.place(self, point: Point) -> Place {
+  Place { up: nearest(@up(point)), out: nearest(@out(point)) }
+}
+
+pub fn Pose.on_glass(self, up: F64) -> Point { Point { x: -up * @sine, y: @height + up * @cosine } }
+
+// The ends of the part of the light that's in front of the glass, or of all of it if none is.
+pub fn Pose.lit_ends(self, light: Light) -> (Point, Point) {
+  half = F64(light.width) / 2.0
+  back = Point { x: F64(light.distance) - half, y: F64(light.height) }
+  front = Point { x: F64(light.distance) + half, y: F64(light.height) }
+  (behind, ahead) = (-@out(back), @out(front))
+  if behind > 0.0 and ahead > 0.0 {
+    return (back.toward(front, behind / (behind + ahead)), front)
+  }
+
+  (back, front)
+}
+
+// A plan with its screen at one setting.
+pub data Kiosk {
+  pose: Pose,
+  area: Area,
+  shelf: Shelf,
+  light: (Place, Place),
+  view_limit: Int,
+  view_slope: Slope,
+  shoulder_drop: Int,
+}
+
+pub fn Kiosk.new(plan: Plan, setting: Setting) -> Kiosk {
+  // Halving never loses a sliver of the touch area.
+  claim plan.screen.width <= 2 * result.area.half_width <= plan.screen.width + 1
+  claim plan.screen.height <= 2 * result.area.half_height <= plan.screen.height + 1
+
+  pose = Pose(setting)
+  (back, front) = pose.lit_ends(plan.light)
+  Kiosk {
+    pose,
+    area: Area {
+      half_width: plan.screen.width.ceil_div(2),
+      half_height: plan.screen.height.ceil_div(2),
+    },
+    shelf: plan.shelf,
+    light: (pose.place(back), pose.place(front)),
+    view_limit: plan.view_limit,
+    view_slope: nearest(radians(plan.view_limit).tan() * F64(slope_scale)),
+    shoulder_drop: plan.shoulder_drop,
+  }
+}
+
+pub fn Kiosk.top(self) -> Point { @pose.on_glass(F64(@area.half_height)) }
+pub fn Kiosk.bottom(self) -> Point { @pose.on_glass(-F64(@area.half_height)) }
+
+// People stop at the shelf, or at the screen if that sticks out farther.
+pub fn Kiosk.front(self) -> F64 { max(F64(@shelf.depth), @bottom().x.abs()) }
+
+pub fn Kiosk.eye(self, traveler: Traveler) -> Point {
+  Point { x: @front() + F64(traveler.gap), y: F64(traveler.eye_height) }
+}
+
+pub fn Kiosk.shoulder(self, traveler: Traveler) -> Point {
+  Point { x: @eye(traveler).x, y: F64(traveler.eye_height - @shoulder_drop) }
+}
+
+pub fn Kiosk.eye_place(self, traveler: Traveler) -> Place { @pose.place(@eye(traveler)) }
+pub fn Kiosk.shoulder_place(self, traveler: Traveler) -> Place { @pose.place(@shoulder(traveler)) }
+
+// How far the screen could drop before the shelf is in its way, or in the way of a straight arm.
+// The eyes are above the shoulder, so they clear whatever it does. A shelf with no depth isn't
+// there.
+pub fn Kiosk.shelf_clearance(self, traveler: Traveler) -> Offset? {
+  if @shelf.depth == 0 { return none }
+  shoulder = @shoulder(traveler)
+  nearest(min(clearance(@top(), @shelf, shoulder), clearance(@bottom(), @shelf, shoulder)))
+}
+
+fn clearance(edge: Point, shelf: Shelf, shoulder: Point) -> F64 {
+  lip = Point { x: F64(shelf.depth), y: F64(shelf.height) }
+  rise = max(lip.y - shoulder.y, 0.0) / (shoulder.x - lip.x)
+  edge.y - (lip.y + rise * max(lip.x - edge.x, 0.0))
+}

@@ -1,0 +1,105 @@
+import ./fixtures { at, likely_plan, sam, simple, tia }
+import ./plan { Screen, Shelf }
+import ./units { cm }
+
+fn unmet(plan: Plan, setting: Setting, traveler: Traveler) -> List<Need> {
+  Need.all.filter(need => not meets(Kiosk(plan, setting), traveler, need))
+}
+
+test "a setting passes only if it suits everyone" {
+  expect passes(simple, at(120, 20))
+
+  // Tia sees the bottom corners at atan(hypot(20, 50) / 40), which is 53°.
+  expect unmet(simple, at(120, 0), tia) == [:sight]
+  expect left_out(simple, at(120, 0)) == [tia]
+  expect not passes(simple, at(120, 0))
+
+  // Sam's shoulder is hypot(20, 50, 40) from the top corners, which is 67 cm.
+  expect unmet(simple, at(140, 0), sam) == [:reach]
+  expect left_out(simple, at(140, 0)) == [sam]
+}
+
+test "glare alone fails a setting" {
+  plan = Plan { ..simple, view_limit: 8000 }
+  expect unmet(plan, at(120, 30), sam) == [:glare]
+  expect not passes(plan, at(120, 30))
+}
+
+test "the screen may rest on the shelf, but not sink into it" {
+  expect not unmet(simple, at(90, 0), sam).has(:shelf)
+  expect unmet(simple, at(89, 0), sam).has(:shelf)
+  bare = Plan { ..simple, shelf: Shelf { depth: 0, height: 80 * cm } }
+  expect not unmet(bare, at(89, 0), sam).has(:shelf)
+}
+
+test "a shelf above the shoulder hides what's just behind it" {
+  // Sam's arm rises 10 cm in the 20 cm to the lip, so it's at 120 cm when it gets to the screen.
+  plan = Plan { ..simple, shelf: Shelf { depth: 20 * cm, height: 110 * cm } }
+  expect unmet(plan, at(129, 0), sam).has(:shelf)
+  expect not unmet(plan, at(130, 0), sam).has(:shelf)
+  expect not unmet(plan, at(129, 0), tia).has(:shelf)
+}
+
+test "people stand back from a screen that overhangs the shelf" {
+  plan = Plan { ..simple, screen: Screen { width: 40 * cm, height: 100 * cm } }
+  for degrees in [30, -30] {
+    expect Kiosk(plan, at(140, degrees)).eye(sam).x.is_near(4500.0, 0.001)
+  }
+}
+
+// The slow model works in the room's frame with floats, and tries points all over the glass.
+data Survey { farthest: F64 = 0.0, steepest: F64 = 0.0, nearest_to_light: F64 = 1e12 }
+
+fn survey(plan: Plan, setting: Setting, traveler: Traveler) -> Survey {
+  tilt = (F64(setting.tilt) / 100.0).to_radians()
+  (normal_x, normal_y) = (tilt.cos(), tilt.sin())
+  overhang = F64(plan.screen.height) / 2.0 * normal_y.abs()
+  body_x = max(F64(plan.shelf.depth), overhang) + F64(traveler.gap)
+  var found = Survey {}
+  for row in -100..=100 {
+    along = F64(plan.screen.height * row) / 200.0
+    (x, y) = (-along * normal_y, F64(setting.height) + along * normal_x)
+    (to_eye_x, to_eye_y) = (body_x - x, F64(traveler.eye_height) - y)
+    facing = to_eye_x * normal_x + to_eye_y * normal_y
+    for column in -1..=1 {
+      z = F64(plan.screen.width * column) / 2.0
+      arm = to_eye_x.hypot(to_eye_y - F64(plan.shoulder_drop)).hypot(z)
+      angle = (facing / to_eye_x.hypot(to_eye_y).hypot(z)).clamp(-1.0, 1.0).acos()
+      found.farthest = max(found.farthest, arm)
+      found.steepest = max(found.steepest, angle.to_degrees() * 100.0)
+    }
+
+    (ray_x, ray_y) = (2.0 * facing * normal_x - to_eye_x, 2.0 * facing * normal_y - to_eye_y)
+    if facing > 0.0 and ray_y > 0.0 {
+      on_ceiling = x + ray_x / ray_y * (F64(plan.light.height) - y)
+      miss = (on_ceiling - F64(plan.light.distance)).abs() - F64(plan.light.width) / 2.0
+      found.nearest_to_light = min(found.nearest_to_light, miss)
+    }
+  }
+
+  found
+}
+
+test "the rules agree with tracing rays across the room, except within rounding of a limit" (
+  seed: u64,
+) {
+  plan = likely_plan(seed)
+  for i, height in plan.mount.holes {
+    setting = Setting { height, tilt: plan.mount.stops[i] }
+    kiosk = Kiosk(plan, setting)
+    for traveler in plan.travelers {
+      found = survey(plan, setting, traveler)
+      spare_reach = F64(traveler.reach) - found.farthest
+      spare_angle = F64(plan.view_limit) - found.steepest
+      if spare_reach.abs() > 2.0 { expect meets(kiosk, traveler, :reach) == (spare_reach > 0.0) }
+      if spare_angle.abs() > 10.0 { expect meets(kiosk, traveler, :sight) == (spare_angle > 0.0) }
+      if found.nearest_to_light.abs() > 100.0 {
+        expect meets(kiosk, traveler, :glare) == (found.nearest_to_light > 0.0)
+      }
+    }
+  }
+}
+
+test "any plan that the page accepts can be judged" (plan: Plan, setting: Setting) {
+  expect passes(plan, setting) == plan.travelers.all(it => unmet(plan, setting, it).is_empty())
+}
