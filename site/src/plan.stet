@@ -54,6 +54,16 @@ pub fn Mount.offers(self, setting: Setting) -> Bool {
   @holes.has(setting.height) and @stops.has(setting.tilt)
 }
 
+// Every hole with every tilt stop.
+pub fn Mount.settings(self) -> List<Setting> {
+  claim every setting in result { @offers(setting) }
+  claim every height in @holes {
+    every tilt in @stops { result.has(Setting { height, tilt }) }
+  }
+
+  @holes.flat_map(height => @stops.map(tilt => Setting { height, tilt }))
+}
+
 pub type Posture = standing | seated
 
 // `reach` is from the shoulder to the fingertip. `gap` is from the front of the kiosk back to the

@@ -57,20 +57,18 @@ pub fn suits(kiosk: Kiosk, traveler: Traveler) -> Bool {
     and meets(kiosk, traveler, :shelf)
 }
 
+// A setting passes if this is empty.
 pub fn left_out(plan: Plan, setting: Setting) -> List<Traveler> {
   claim result == plan.travelers.filter(traveler => not suits(Kiosk(plan, setting), traveler))
+  claim result.is_empty() == every it in plan.travelers { can_use(Kiosk(plan, setting), it) }
 
   kiosk = Kiosk(plan, setting)
-  plan.travelers.filter(traveler => not suits(kiosk, traveler))
-}
-
-pub fn passes(plan: Plan, setting: Setting) -> Bool {
-  claim result == every traveler in plan.travelers { can_use(Kiosk(plan, setting), traveler) }
-
-  kiosk = Kiosk(plan, setting)
+  var found = List<Traveler>()
   for traveler in plan.travelers {
-    if not suits(kiosk, traveler) { return false }
+    if not suits(kiosk, traveler) { found.push(traveler) }
   }
 
-  true
+  found
 }
+
+pub fn passes(plan: Plan, setting: Setting) -> Bool { left_out(plan, setting).is_empty() }

@@ -1,0 +1,58 @@
+// Chooses among the settings that the mount offers.
+import ./findings { examine }
+import ./kiosk { Kiosk }
+import ./plan { Plan, Setting }
+import ./verdict { Need, left_out }
+
+// The passing setting with the most to spare, or the closest one if none passes.
+pub fn suggest(plan: Plan) -> Setting {
+  claim plan.mount.holes.has(result.height) and plan.mount.stops.has(result.tilt)
+  claim every other in plan.mount.settings() { not rate(plan, other).beats(rate(plan, result)) }
+  claim every other in plan.mount.settings() {
+    left_out(plan, result).size <= left_out(plan, other).size
+  }
+
+  // Nobody is left out when the mount has a setting that would suit them all.
+  claim every other in plan.mount.settings() {
+    if left_out(plan, other).is_empty() { left_out(plan, result).is_empty() }
+  }
+
+  settings = plan.mount.settings()
+  var best = settings[0], best_rating = rate(plan, best)
+  for i, setting in settings {
+    invariant settings.has(best) and best_rating == rate(plan, best)
+    invariant every other in settings[..i] { not rate(plan, other).beats(best_rating) }
+    invariant every other in settings[..i] { best_rating.left_out <= left_out(plan, other).size }
+
+    rating = rate(plan, setting)
+    if rating.beats(best_rating) { (best, best_rating) = (setting, rating) }
+  }
+
+  best
+}
+
+// `tightest` is the least that anyone has to spare on any need, where a centimeter counts the same
+// as a degree. It's negative if someone is left out.
+data Rating { left_out: Size, tightest: Int }
+
+fn Rating.beats(self, other: Rating) -> Bool {
+  @left_out < other.left_out or (@left_out == other.left_out and @tightest > other.tightest)
+}
+
+fn rate(plan: Plan, setting: Setting) -> Rating {
+  claim result.left_out == left_out(plan, setting).size
+
+  Rating { left_out: left_out(plan, setting).size, tightest: tightest(plan, setting) }
+}
+
+fn tightest(plan: Plan, setting: Setting) -> Int {
+  kiosk = Kiosk(plan, setting)
+  var least = Int.max_value()
+  for traveler in plan.travelers {
+    for need in Need.all {
+      if examine(kiosk, traveler, need).spare is some(spare) { least = min(least, spare) }
+    }
+  }
+
+  least
+}
