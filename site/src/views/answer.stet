@@ -1,0 +1,46 @@
+// The suggestion, or who is left out of the closest setting.
+import icons { Icon }
+import ../kiosk { Kiosk }
+import ../state
+import ../verdict { left_out, passes }
+import ../wording { describe_setting, list_names, list_troubles }
+
+pub view Answer() {
+  live excluded = left_out(state.plan, state.suggested)
+
+  <section class="answer" class.fails={not @excluded.is_empty()} role="status">
+    if @excluded.is_empty() { <Suggestion/> } else { <Closest names={list_names(@excluded)}/> }
+  </section>
+}
+
+view Suggestion() {
+  live settings = state.plan.mount.settings()
+  live passing = @settings.count(setting => passes(state.plan, setting))
+
+  <Icon name={icons.circle_check}/>
+  <div>
+    <h2>"Mount it {describe_setting(state.suggested, state.unit)}"</h2>
+    <p>
+      "Everyone listed can see and touch the whole screen without glare at "
+      "{@passing} of the mount's {@settings.size.with_noun("setting", "settings")}."
+      if @passing > 1 { " This one has the most room to spare." }
+    </p>
+  </div>
+}
+
+view Closest(names: Str) {
+  live troubles =
+    list_troubles(Kiosk(state.plan, state.suggested), state.plan.travelers, state.unit)
+
+  <Icon name={icons.triangle_alert}/>
+  <div>
+    <h2>"No setting on this mount suits everyone"</h2>
+    <p>
+      "The closest is {describe_setting(state.suggested, state.unit)}. "
+      <strong>"It leaves out {names}."</strong>
+    </p>
+    <ul>
+      for i, trouble in @troubles key i { <li>{trouble}</li> }
+    </ul>
+  </div>
+}

@@ -1,0 +1,41 @@
+import test_tabs { css }
+import ../fixtures { simple }
+import ../page_helpers { open_with }
+import ../plan { Mount, Plan }
+import ../units { cm, degree }
+
+with test_tabs
+
+test "the answer gives the best setting, and counts those that pass" {
+  tab = open_with(Plan {
+    ..simple,
+    mount: Mount { holes: [120 * cm], stops: [0, 17 * degree, 20 * degree] },
+  })
+
+  expect tab.texts(css(".answer h2")) == ["Mount it 120 cm high, tilted 17°"]
+  expect tab.has_text(css(".answer p"), " at 2 of the mount's 3 settings.")
+}
+
+test "if none passes, it names who is left out of the closest, and why" {
+  tab = open_with(Plan { ..simple, mount: Mount { holes: [120 * cm, 140 * cm], stops: [0] } })
+  expect tab.texts(css(".answer h2")) == ["No setting on this mount suits everyone"]
+  expect tab.texts(css(".answer p"))
+    == ["The closest is 140 cm high, tilted 0°. It leaves out Sam."]
+  expect tab.texts(css(".answer li")) == ["Sam can't reach the top corners: 7.1 cm short."]
+
+  tab.click("in")
+  expect tab.has_text(css(".answer p"), "55.12 in high")
+  expect tab.texts(css(".answer li")) == ["Sam can't reach the top corners: 2.8 in short."]
+}
+
+test "everyone who is left out is named, with each of their troubles" {
+  tab = open_with(Plan { ..simple, mount: Mount { holes: [85 * cm], stops: [0] } })
+  expect tab.texts(css(".answer strong")) == ["It leaves out Sam and Tia."]
+  expect tab.texts(css(".answer li")) == [
+    "Sam sees the bottom corners at too steep an angle: 6.0° over.",
+    "The shelf is in Sam's way: 5.0 cm too low.",
+    "Tia can't reach the bottom corners: 8.9 cm short.",
+    "Tia sees the bottom corners at too steep an angle: 20.4° over.",
+    "The shelf is in Tia's way: 5.0 cm too low.",
+  ]
+}

@@ -1,0 +1,68 @@
+// Puts the findings into sentences.
+import ./findings { Finding, examine }
+import ./kiosk { Kiosk }
+import ./plan { Setting, Traveler }
+import ./units { Unit }
+import ./verdict { Need }
+
+pub fn describe_setting(setting: Setting, unit: Unit) -> Text {
+  "{unit.show(setting.height)} high, tilted {Unit.degrees.show(setting.tilt)}"
+}
+
+pub fn list_names(travelers: [Traveler]) -> Text { join_with_and(travelers.map(it => it.name)) }
+
+fn join_with_and(words: [Text]) -> Text {
+  if words.size < 2 { return words.join("") }
+  "{words[..words.size - 1].join(", ")} and {words[words.size - 1]}"
+}
+
+expect join_with_and(["Al"]) == "Al"
+expect join_with_and(["Al", "Bo", "Cy"]) == "Al, Bo and Cy"
+
+// A few words, such as "2.5 cm short".
+pub fn describe_finding(finding: Finding, unit: Unit) -> Text {
+  spare = finding.spare else return "None"
+  measure = if finding.need is :reach | :shelf { unit } else { Unit.degrees }
+  amount = if spare < 0 {
+    measure.show_rounded_up(-spare)
+  } else {
+    measure.show_rounded_down(spare)
+  }
+
+  "{amount} {outcome(finding.need, finding.is_met())}"
+}
+
+table outcome(need: Need, is_met: Bool) -> Str {
+  :reach or :sight | true  => "to spare"
+  :glare or :shelf | true  => "clear"
+  :reach           | false => "short"
+  :sight           | false => "over"
+  :glare           | false => "into the glare"
+  :shelf           | false => "too low"
+}
+
+// What goes wrong when a finding's need isn't met.
+pub fn describe_trouble(name: Str, finding: Finding) -> Text {
+  match finding.need {
+    :reach => "{name} can't reach the {finding.end.name} corners"
+    :sight => "{name} sees the {finding.end.name} corners at too steep an angle"
+    :glare => "{name} sees the light reflected in the screen"
+    :shelf => "The shelf is in {name}'s way"
+  }
+}
+
+// A sentence for each need that isn't met.
+pub fn list_troubles(kiosk: Kiosk, travelers: [Traveler], unit: Unit) -> List<Text> {
+  var sentences = List<Text>()
+  for traveler in travelers {
+    for need in Need.all {
+      finding = examine(kiosk, traveler, need)
+      if finding.is_met() { continue }
+      sentences.push(
+        "{describe_trouble(traveler.name, finding)}: {describe_finding(finding, unit)}."
+      )
+    }
+  }
+
+  sentences
+}
