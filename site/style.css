@@ -7,7 +7,15 @@
   --panel-radius: 12px;
   --pass: light-dark(#0d7a46, #4fd394);
   --fail: light-dark(#c22c2c, #ff8b80);
+  --glare: light-dark(#b86e00, #f5b638);
 }
+
+.person-0 { --person: light-dark(#0b7285, #4cc9dd); }
+.person-1 { --person: light-dark(#9c36b5, #dd96f0); }
+.person-2 { --person: light-dark(#364fc7, #91a7ff); }
+.person-3 { --person: light-dark(#5c7a0d, #a9d44b); }
+.person-4 { --person: light-dark(#8a5a2b, #d9ab7a); }
+.person-5 { --person: light-dark(#495663, #b4bfca); }
 
 body { background: light-dark(#eff2f6, #0c0f14); }
 
@@ -32,6 +40,49 @@ body { background: light-dark(#eff2f6, #0c0f14); }
 .masthead h1 { margin: 0; font-size: 1.5rem; }
 .masthead p { margin: 0; }
 .results { display: grid; grid-template-columns: minmax(0, 1fr); gap: 1rem; align-content: start; }
+
+.pictures {
+  display: grid;
+  grid-template-columns: repeat(auto-fit, minmax(min(22rem, 100%), 1fr));
+  gap: 1rem;
+}
+
+.panel {
+  display: grid;
+  grid-template-columns: minmax(0, 1fr);
+  gap: 0.65rem;
+  align-content: start;
+  padding: 0.85rem 1rem 1rem;
+  border: 1px solid var(--border);
+  border-radius: var(--panel-radius);
+  background: var(--card);
+}
+
+.panel > header {
+  display: flex;
+  flex-wrap: wrap;
+  gap: 0.5rem 1rem;
+  align-items: center;
+  justify-content: space-between;
+  min-height: 2rem;
+}
+
+.panel h2 { margin: 0; font-size: 1.05rem; }
+.panel h3 { margin: 0; font-size: 0.9rem; }
+.panel p { margin: 0; }
+
+.legend {
+  display: flex;
+  flex-wrap: wrap;
+  gap: 0.2rem 0.9rem;
+  margin: 0;
+  padding: 0;
+  color: var(--muted-foreground);
+  font-size: 0.78rem;
+}
+
+.legend li { display: flex; gap: 0.4em; align-items: center; margin: 0; }
+.legend :where(i) { width: 1.3em; }
 
 @media print {
   .screen-only { display: none; }

@@ -1,4 +1,5 @@
 import ./views/answer { Answer }
+import ./views/side_view { SideView }
 import ./views/toolbar { Toolbar }
 
 view Page() {
@@ -14,6 +15,9 @@ view Page() {
     </header>
     <main class="results">
       <Answer/>
+      <div class="pictures">
+        <SideView/>
+      </div>
     </main>
   </div>
 }

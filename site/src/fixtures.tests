@@ -1,5 +1,6 @@
 // Plans that the tests share.
 import random
+import ./kiosk { Point }
 import ./plan { Light, Mount, Plan, Screen, Setting, Shelf, Traveler }
 import ./units { cm, degree }
 
@@ -65,4 +66,23 @@ pub fn likely_plan(seed: u64) -> Plan {
     shoulder_drop: 15 * cm + dice.below(10 * cm),
     travelers,
   }
+}
+
+// A point is inside an outline if a line from it to the right crosses that an odd number of times.
+pub fn encloses(outline: [Point], point: Point) -> Bool {
+  var is_inside = false
+  for i, from in outline {
+    to = outline[(i + 1) % outline.size]
+    if (from.y > point.y) == (to.y > point.y) { continue }
+    if from.toward(to, (point.y - from.y) / (to.y - from.y)).x > point.x {
+      is_inside = not is_inside
+    }
+  }
+
+  is_inside
+}
+
+// The simple plan, on a mount that has just one setting.
+pub fn fixed_at(setting: Setting) -> Plan {
+  Plan { ..simple, mount: Mount { holes: [setting.height], stops: [setting.tilt] } }
 }

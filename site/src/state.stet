@@ -1,6 +1,7 @@
 // What the page knows, and the ways to change it.
 import storage
 import ./examples { Example }
+import ./kiosk { Kiosk }
 import ./plan { Plan }
 import ./suggestion { suggest }
 import ./units { Unit }
@@ -11,6 +12,8 @@ live uses_inches = storage.slot("uses_inches", false)
 pub live plan: Plan = @saved_plan.value
 pub live unit = if @uses_inches.value { Unit.inches } else { Unit.centimeters }
 pub live suggested = suggest(@plan)
+pub live shown = @suggested
+pub live kiosk = Kiosk(@plan, @shown)
 
 pub fn set_unit(chosen: Unit) { @uses_inches.set(chosen == :inches) }
 

@@ -1,0 +1,42 @@
+// The part of the room that the side view shows. The picture is in centimeters, with y going down.
+import ./kiosk { Point }
+import ./plan { Plan, Setting }
+import ./units { cm }
+
+pub fn in_cm(length: Int) -> F64 { F64(length) / F64(cm) }
+
+pub fn drawn(point: Point) -> Point {
+  Point { x: (point.x / F64(cm)).round_to(1) + 0.0, y: 0.0 - (point.y / F64(cm)).round_to(1) }
+}
+
+pub fn drawn_points(points: [Point]) -> Text {
+  points.map(drawn).map(it => "{it.x},{it.y}").join(" ")
+}
+
+// A square, of which the bottom twentieth is under the floor.
+pub data Frame { left: F64, size: F64 }
+
+pub fn Frame.top(self) -> F64 { -@size * 0.95 }
+
+// About one pixel, for labels and marks that shouldn't shrink as the room grows.
+pub fn Frame.pixel(self) -> F64 { @size / 520.0 }
+
+pub fn Frame.around(plan: Plan, setting: Setting, shows_light: Bool) -> Frame {
+  // Allowing for every hole keeps the picture still while someone tries them.
+  highest = max(plan.mount.holes.max() else 0, setting.height)
+  half_screen = plan.screen.height / 2
+  var left = -80.0, right = 0.0, top = in_cm(highest + half_screen) + 15.0
+  for traveler in plan.travelers {
+    right = max(right, in_cm(max(plan.shelf.depth, half_screen) + traveler.gap) + 70.0)
+    top = max(top, in_cm(traveler.eye_height) + 15.0)
+  }
+
+  if shows_light {
+    left = min(left, in_cm(plan.light.distance - plan.light.width / 2) - 25.0)
+    right = max(right, in_cm(plan.light.distance + plan.light.width / 2) + 25.0)
+    top = max(top, in_cm(plan.light.height))
+  }
+
+  size = max(right - left, top * 1.12)
+  Frame { left: (left + right - size) / 2.0, size }
+}

@@ -1,0 +1,29 @@
+import ./fixtures { encloses, likely_plan }
+
+test "the drawing agrees with the verdict, except within rounding of a limit" (seed: u64) {
+  plan = likely_plan(seed)
+  for setting in plan.mount.settings() {
+    kiosk = Kiosk(plan, setting)
+    for traveler in plan.travelers {
+      if is_clear_cut(examine(kiosk, traveler, :reach).spare) {
+        expect arc_covers_screen(kiosk, traveler) == meets(kiosk, traveler, :reach)
+      }
+
+      if not is_clear_cut(examine(kiosk, traveler, :glare).spare) { continue }
+      is_dazzled = encloses(reflected_light(kiosk, plan.light), kiosk.eye(traveler))
+      expect is_dazzled == not meets(kiosk, traveler, :glare)
+      if glare_ray(kiosk, plan.light, traveler) is some(ray) {
+        expect ray[0].x.is_near(F64(plan.light.distance), F64(plan.light.width) / 2.0)
+        expect ray[0].y.is_near(F64(plan.light.height), 0.01)
+      }
+    }
+  }
+}
+
+fn is_clear_cut(spare: Int?) -> Bool { spare is not some(-5..=5) }
+
+fn arc_covers_screen(kiosk: Kiosk, traveler: Traveler) -> Bool {
+  from = kiosk.shoulder(traveler)
+  radius = arc_radius(kiosk, traveler)
+  [kiosk.top(), kiosk.bottom()].all(edge => (edge.x - from.x).hypot(edge.y - from.y) <= radius)
+}

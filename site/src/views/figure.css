@@ -1,0 +1,10 @@
+.figure {
+  --tint: color-mix(in srgb, var(--person) 45%, var(--room));
+  fill: none;
+  stroke: var(--tint);
+  stroke-linecap: round;
+  stroke-linejoin: round;
+  opacity: 0.92;
+}
+
+.head { fill: var(--tint); stroke: none; }

@@ -1,0 +1,7 @@
+.arc, .sight, .glare, .eye, .name { vector-effect: non-scaling-stroke; }
+.arc, .sight { fill: none; stroke: var(--person); stroke-linejoin: round; }
+.arc { stroke-width: 1.8; stroke-dasharray: 6 4; }
+.unmet, .glare { fill: none; stroke: var(--fail); stroke-width: 2.4; }
+.eye { fill: white; stroke: var(--person); }
+.name { fill: var(--person); stroke: var(--room); stroke-width: 3; paint-order: stroke; font-weight: 700; }
+.name.left-out { fill: var(--fail); }

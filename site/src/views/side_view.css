@@ -1,0 +1,28 @@
+.side-view {
+  --room: light-dark(#f6f9fc, #121821);
+  display: block;
+  width: 100%;
+  border-radius: 8px;
+  background: var(--room);
+}
+
+.glass, .reflected, .lamp, .dimension { vector-effect: non-scaling-stroke; }
+
+.slab { fill: light-dark(#dbe2ea, #28313d); }
+.post { fill: light-dark(#aab5c2, #566273); }
+.hole { fill: var(--room); }
+.shelf { fill: light-dark(#66748a, #93a0b2); }
+.case { fill: light-dark(#1d2733, #c9d2de); }
+.glass { stroke: #38b6ff; stroke-width: 3; }
+
+.lamp { fill: #ffd43b; stroke: var(--glare); stroke-width: 1.5; }
+.incoming { fill: #ffd43b; fill-opacity: 0.17; }
+.reflected { fill: #ffa41b; fill-opacity: 0.22; stroke: var(--glare); stroke-opacity: 0.5; }
+
+.dimension { fill: none; stroke: var(--muted-foreground); stroke-opacity: 0.6; }
+.measure { fill: var(--foreground); font-weight: 600; text-anchor: end; }
+
+.key-arc { border-top: 2px dashed; }
+.key-sight { border-top: 1px solid; }
+.key-light { height: 0.8em; background: #ffa41b66; }
+.key-unmet { border-top: 3px solid var(--fail); }

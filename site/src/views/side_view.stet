@@ -1,0 +1,99 @@
+// The kiosk from the side, with arm arcs, sight lines and reflected light.
+import ../frame { Frame, drawn_points, in_cm }
+import ../kiosk { Kiosk }
+import ../plan { Light }
+import ../scene { incoming_light, reflected_light }
+import ../state
+import ../units { Unit }
+import ../wording { describe_setting }
+import ./people { People }
+
+pub view SideView() {
+  var is_close_up = false
+  live frame = Frame.around(state.plan, state.shown, not @is_close_up)
+
+  <section class="panel">
+    <header>
+      <h2>"Side view"</h2>
+      <button
+        class="small screen-only"
+        aria-pressed={@is_close_up}
+        on.click={@is_close_up = not @is_close_up}
+      >
+        "Close up"
+      </button>
+    </header>
+    <svg
+      class="side-view"
+      viewBox="{@frame.left} {@frame.top()} {@frame.size} {@frame.size}"
+      font-size={@frame.pixel() * 14.0}
+      role="img"
+      aria-label="The kiosk from the side, {describe_setting(state.shown, state.unit)}"
+    >
+      <Room frame={@frame} kiosk={state.kiosk} light={state.plan.light}/>
+      <Stand frame={@frame} kiosk={state.kiosk}/>
+      <People kiosk={state.kiosk}/>
+      <polyline class="glass" points={drawn_points([state.kiosk.top(), state.kiosk.bottom()])}/>
+      <Lamp frame={@frame} light={state.plan.light}/>
+    </svg>
+    <ul class="legend">
+      <li><i class="key-arc"></i>"Reach at the screen's sides"</li>
+      <li><i class="key-sight"></i>"Sight line"</li>
+      <li><i class="key-light"></i>"Reflected light"</li>
+      <li><i class="key-unmet"></i>"Fails"</li>
+    </ul>
+  </section>
+}
+
+view Room(frame: Frame, kiosk: Kiosk, light: Light) {
+  live ceiling = -in_cm(light.height) - frame.pixel() * 6.0
+
+  <polygon class="incoming" points={drawn_points(incoming_light(kiosk, light))}/>
+  <polygon class="reflected" points={drawn_points(reflected_light(kiosk, light))}/>
+  <rect class="slab" x={frame.left} y="0" width={frame.size} height={frame.size}/>
+  <rect
+    class="slab"
+    x={frame.left}
+    y={@ceiling - frame.size}
+    width={frame.size}
+    height={frame.size}
+  />
+}
+
+view Lamp(frame: Frame, light: Light) {
+  <rect
+    class="lamp"
+    x={in_cm(light.distance - light.width / 2)}
+    y={-in_cm(light.height) - frame.pixel() * 12.0}
+    width={in_cm(light.width)}
+    height={frame.pixel() * 12.0}
+    rx={frame.pixel() * 3.0}
+  />
+}
+
+// The post with its holes, the shelf, and the case of the screen.
+view Stand(frame: Frame, kiosk: Kiosk) {
+  live holes = state.plan.mount.holes
+  live height = in_cm(state.shown.height)
+  live post = max(in_cm(@holes.max() else 0), @height) + 6.0
+  live half = in_cm(kiosk.area.half_height) + 1.5
+
+  <path class="post" d="M-22 0 v-3 h18 V{-@post} h8 V-3 h10 V0 z"/>
+  for i, hole in @holes key i { <circle class="hole" cx="0" cy={-in_cm(hole)} r="1.1"/> }
+  <rect
+    class="shelf"
+    x="0"
+    y={-in_cm(kiosk.shelf.height)}
+    width={in_cm(kiosk.shelf.depth)}
+    height="3.5"
+    rx="1"
+  />
+  <g transform="translate(0 {-@height}) rotate({F64(-state.shown.tilt) / 100.0})">
+    <rect class="case" x="-4.5" y={-@half} width="4.5" height={@half * 2.0} rx="1.2"/>
+  </g>
+  <path class="dimension" d="M-7 {-@height} H-36 M-32 {-@height} V0"/>
+  <text class="measure" x="-36" y={-@height / 2.0}>{state.unit.show(state.shown.height)}</text>
+  <text class="measure" x="-36" y={-@height / 2.0} dy="1.3em">
+    "{Unit.degrees.show(state.shown.tilt)} tilt"
+  </text>
+}
