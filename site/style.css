@@ -84,6 +84,30 @@ body { background: light-dark(#eff2f6, #0c0f14); }
 .legend li { display: flex; gap: 0.4em; align-items: center; margin: 0; }
 .legend :where(i) { width: 1.3em; }
 
+.inputs { gap: 1rem; align-self: start; }
+
+.fields {
+  display: grid;
+  grid-template-columns: repeat(3, minmax(0, 1fr));
+  gap: 0.4rem 0.5rem;
+  align-items: start;
+  margin: 0;
+  padding: 0;
+  border: 0;
+}
+
+.fields legend { margin-bottom: 0.3rem; padding: 0; font-weight: 650; }
+.fields label { gap: 0.15rem; font-size: 0.78rem; font-weight: 400; }
+.fields input { min-width: 0; width: 100%; font-variant-numeric: tabular-nums; }
+.fields small { display: block; font-size: 0.75rem; line-height: 1.35; }
+.fields > small { color: var(--muted-foreground); }
+.fields > small, .whole-row { grid-column: 1 / -1; }
+
+@media screen and (min-width: 52rem) {
+  .page { grid-template-columns: 21.5rem minmax(0, 1fr); }
+  .inputs { grid-area: 2 / 1; }
+}
+
 @media print {
   .screen-only { display: none; }
 }

@@ -1,4 +1,5 @@
 import ./views/answer { Answer }
+import ./views/kiosk_form { KioskForm }
 import ./views/side_view { SideView }
 import ./views/toolbar { Toolbar }
 
@@ -19,5 +20,6 @@ view Page() {
         <SideView/>
       </div>
     </main>
+    <aside class="panel inputs" aria-label="Measurements"><KioskForm/></aside>
   </div>
 }

@@ -17,4 +17,10 @@ pub live kiosk = Kiosk(@plan, @shown)
 
 pub fn set_unit(chosen: Unit) { @uses_inches.set(chosen == :inches) }
 
+pub fn change(make_change: fn(edit Plan)) {
+  var changed = copy @plan
+  make_change(edit changed)
+  open(changed)
+}
+
 pub fn open(opened: Plan) { @saved_plan.set(opened) }

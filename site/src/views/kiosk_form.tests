@@ -1,0 +1,59 @@
+import test_tabs { css }
+import ../fixtures { at, fixed_at, simple }
+import ../page_helpers { enter, open_with, saved_plan }
+import ../plan { Light, Mount, Plan, Screen, Shelf }
+
+with test_tabs
+
+const entries = [
+  ("Width (cm)", "31"), ("Height (cm)", "22.5"), ("Viewing limit (°)", "53"),
+  ("Shelf depth (cm)", "14"), ("Shelf height (cm)", "75"),
+  ("Hole heights (cm)", "96, 107"), ("Tilt stops (°)", "-5, 7.5"),
+  ("Distance (cm)", "-80"), ("Light height (cm)", "290"), ("Light width (cm)", "66"),
+]
+
+test "each field sets its own measurement, and shows it after a reload" {
+  tab = open_with(simple)
+  for (field, text) in entries { enter(tab, field, text) }
+  expect saved_plan(tab) == Plan {
+    ..simple,
+    screen: Screen { width: 3100, height: 2250 },
+    view_limit: 5300,
+    shelf: Shelf { depth: 1400, height: 7500 },
+    mount: Mount { holes: [9600, 10700], stops: [-500, 750] },
+    light: Light { distance: -8000, height: 29000, width: 6600 },
+  }
+
+  tab.reload()
+  for (field, text) in entries { expect tab.value(field) == text }
+}
+
+test "a bad entry stays with its advice, and changes nothing" {
+  tab = open_with(simple)
+  enter(tab, "Width (cm)", "400")
+  expect tab.value("Width (cm)") == "400" and saved_plan(tab) == simple
+  expect tab.texts(css(".entry small"))
+    == ["Enter a number from 5.0 cm to 150.0 cm. Still using 40 cm."]
+
+  enter(tab, "Width (cm)", "40")
+  enter(tab, "Tilt stops (°)", "")
+  expect tab.texts(css(".entry small")) == ["List at least one. Still using 0, 20, 40°."]
+}
+
+test "changing units finishes an entry in the old unit, and drops a refused one" {
+  tab = open_with(simple)
+  enter(tab, "Height (cm)", "2")
+  tab.type("Width (cm)", "25.4")
+  tab.click("in")
+  expect tab.value("Width (in)") == "10" and tab.value("Height (in)") == "7.87"
+  enter(tab, "Shelf depth (in)", "10")
+  tab.click("cm")
+  expect tab.value("Shelf depth (cm)") == "25.4" and tab.value("Height (cm)") == "20"
+}
+
+test "the answer follows the mount" {
+  tab = open_with(fixed_at(at(120, 0)))
+  expect tab.texts(css(".answer strong")) == ["It leaves out Tia."]
+  enter(tab, "Tilt stops (°)", "0, 17.5")
+  expect tab.texts(css(".answer h2")) == ["Mount it 120 cm high, tilted 17.5°"]
+}
