@@ -1,5 +1,5 @@
 import ./views/answer { Answer }
-import ./views/kiosk_form { KioskForm }
+import ./views/inputs { Inputs }
 import ./views/side_view { SideView }
 import ./views/toolbar { Toolbar }
 
@@ -20,6 +20,6 @@ view Page() {
         <SideView/>
       </div>
     </main>
-    <aside class="panel inputs" aria-label="Measurements"><KioskForm/></aside>
+    <Inputs/>
   </div>
 }

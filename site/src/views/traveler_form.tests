@@ -1,0 +1,64 @@
+import test_tabs { BrowserTab, css }
+import ../fixtures { at, fixed_at, sam, tia }
+import ../page_helpers { enter, open_with, saved_plan }
+
+with test_tabs
+
+fn open_travelers() -> BrowserTab {
+  tab = open_with(fixed_at(at(140, 0)))
+  tab.click("Travelers")
+  tab
+}
+
+fn field(name: Str, label: Str) -> Text { css("[aria-label='{name}'] [aria-label='{label}']") }
+
+test "each field changes just its own traveler" {
+  tab = open_travelers()
+  enter(tab, field("Tia", "Eye height (cm)"), "131")
+  enter(tab, field("Tia", "Reach (cm)"), "72")
+  enter(tab, field("Tia", "Gap (cm)"), "13")
+  tab.type(field("Tia", "Posture"), "Seated")
+  enter(tab, field("Tia", "Name"), " Uma ")
+  enter(tab, "Shoulder drop (cm)", "18")
+  uma = Traveler { name: "Uma", posture: :seated, eye_height: 13100, reach: 7200, gap: 1300 }
+  expect saved_plan(tab).travelers == [sam, uma] and saved_plan(tab).shoulder_drop == 1800
+  shown = ["Eye height (cm)", "Reach (cm)", "Gap (cm)"].map(it => tab.value(field("Uma", it)))
+  expect shown == ["131", "72", "13"]
+}
+
+test "a tenth of a millimeter of reach decides the answer" {
+  // Sam needs hypot(20, 50, 40), which is 67.082 cm.
+  tab = open_travelers()
+  enter(tab, field("Sam", "Reach (cm)"), "67.08")
+  expect tab.texts(css(".answer li")) == ["Sam can't reach the top corners: 0.1 cm short."]
+  enter(tab, field("Sam", "Reach (cm)"), "67.09")
+  expect tab.texts(css(".answer h2")) == ["Mount it 140 cm high, tilted 0°"]
+}
+
+test "a name is never blank or shared" {
+  tab = open_travelers()
+  enter(tab, field("Tia", "Name"), "  ")
+  expect tab.value(field("Tia", "Name")) == "Tia"
+  enter(tab, field("Tia", "Name"), "Sam")
+  expect saved_plan(tab).travelers.map(it => it.name) == ["Sam", "Sam 2"]
+}
+
+test "a traveler's refused entry goes with them, and the last one can't be removed" {
+  tab = open_travelers()
+  enter(tab, field("Sam", "Gap (cm)"), "far")
+  expect tab.count(css(".entry small")) == 1
+  tab.click("Remove Sam")
+  expect saved_plan(tab).travelers == [tia] and tab.count(css(".entry small")) == 0
+  expect tab.is_disabled("Remove Tia")
+}
+
+test "there can be twelve travelers" {
+  tab = open_travelers()
+  for _ in 0..10 {
+    tab.click("Add a traveler")
+    tab.click(css("[role=menuitem]", text: "Child"))
+  }
+
+  expect saved_plan(tab).travelers.last()?.name == "Child 10"
+  expect tab.is_disabled("Add a traveler")
+}
