@@ -16,6 +16,7 @@ pub table Unit | size: Int | symbol: Str | suffix: Str {
 pub data Limits { low: Int, high: Int }
 
 pub fn Limits.has(self, amount: Int) -> Bool { @low <= amount <= @high }
+pub fn Limits.span(self) -> F64 { F64(@high - @low) }
 
 // The bare number, to two places at most.
 pub fn Unit.number(self, amount: Int) -> Text {
