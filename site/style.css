@@ -10,6 +10,11 @@
   --glare: light-dark(#b86e00, #f5b638);
 }
 
+.need-reach { --need: light-dark(#c8326b, #ff85b1); }
+.need-sight { --need: light-dark(#1c6fd1, #6fb4ff); }
+.need-glare { --need: var(--glare); }
+.need-shelf { --need: light-dark(#4a5666, #aab5c2); }
+
 .person-0 { --person: light-dark(#0b7285, #4cc9dd); }
 .person-1 { --person: light-dark(#9c36b5, #dd96f0); }
 .person-2 { --person: light-dark(#364fc7, #91a7ff); }

@@ -1,5 +1,7 @@
 import ./views/answer { Answer }
+import ./views/edge_list { EdgeList }
 import ./views/inputs { Inputs }
+import ./views/settings_map { SettingsMap }
 import ./views/side_view { SideView }
 import ./views/toolbar { Toolbar }
 
@@ -18,7 +20,9 @@ view Page() {
       <Answer/>
       <div class="pictures">
         <SideView/>
+        <SettingsMap/>
       </div>
+      <EdgeList/>
     </main>
     <Inputs/>
   </div>

@@ -48,14 +48,14 @@ fn find_cause(plan: Plan, crossing: Crossing) -> Cause {
 }
 
 pub table Facing | label: Str {
-  top            | "Top"
-  upper_right    | "Upper right"
-  right          | "Right"
-  lower_right    | "Lower right"
-  bottom         | "Bottom"
-  lower_left     | "Lower left"
-  left           | "Left"
-  upper_left     | "Upper left"
+  top            | "top"
+  upper_right    | "upper right"
+  right          | "right"
+  lower_right    | "lower right"
+  bottom         | "bottom"
+  lower_left     | "lower left"
+  left           | "left"
+  upper_left     | "upper left"
 }
 
 pub fn Edge.facing(self) -> Facing {
@@ -70,3 +70,5 @@ pub fn Edge.middle(self) -> Setting {
     @strokes.map(it => it.0).sorted_by(it => if is_level { Int(it.tilt) } else { Int(it.height) })
   points[points.size / 2]
 }
+
+pub fn Edge.lines(self) -> List<List<Setting>> { @strokes.map(((from, to)) => [from, to]) }

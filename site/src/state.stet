@@ -4,6 +4,7 @@ import ./examples { Example }
 import ./kiosk { Kiosk }
 import ./plan { Plan }
 import ./suggestion { suggest }
+import ./survey { Survey }
 import ./units { Unit }
 
 live saved_plan = storage.slot("plan", Example.check_in_hall.plan())
@@ -12,6 +13,7 @@ live uses_inches = storage.slot("uses_inches", false)
 pub live plan: Plan = @saved_plan.value
 pub live unit = if @uses_inches.value { Unit.inches } else { Unit.centimeters }
 pub live suggested = suggest(@plan)
+pub live survey = Survey(@plan, @suggested)
 pub live shown = @suggested
 pub live kiosk = Kiosk(@plan, @shown)
 

@@ -1,5 +1,5 @@
 // Puts the findings into sentences.
-import ./findings { Finding, examine }
+import ./findings { End, Finding, examine }
 import ./kiosk { Kiosk }
 import ./plan { Setting, Traveler }
 import ./units { Unit }
@@ -10,6 +10,10 @@ pub fn describe_setting(setting: Setting, unit: Unit) -> Text {
 }
 
 pub fn list_names(travelers: [Traveler]) -> Text { join_with_and(travelers.map(it => it.name)) }
+
+pub fn describe_shading(without: [Traveler]) -> Text {
+  if without.is_empty() { "everyone" } else { "everyone but {list_names(without)}" }
+}
 
 fn join_with_and(words: [Text]) -> Text {
   if words.size < 2 { return words.join("") }
@@ -41,11 +45,11 @@ table outcome(need: Need, is_met: Bool) -> Str {
   :shelf           | false => "too low"
 }
 
-// What goes wrong when a finding's need isn't met.
-pub fn describe_trouble(name: Str, finding: Finding) -> Text {
-  match finding.need {
-    :reach => "{name} can't reach the {finding.end.name} corners"
-    :sight => "{name} sees the {finding.end.name} corners at too steep an angle"
+// What goes wrong when a need isn't met.
+pub fn describe_trouble(name: Str, need: Need, end: End) -> Text {
+  match need {
+    :reach => "{name} can't reach the {end.name} corners"
+    :sight => "{name} sees the {end.name} corners at too steep an angle"
     :glare => "{name} sees the light reflected in the screen"
     :shelf => "The shelf is in {name}'s way"
   }
@@ -58,9 +62,8 @@ pub fn list_troubles(kiosk: Kiosk, travelers: [Traveler], unit: Unit) -> List<Te
     for need in Need.all {
       finding = examine(kiosk, traveler, need)
       if finding.is_met() { continue }
-      sentences.push(
-        "{describe_trouble(traveler.name, finding)}: {describe_finding(finding, unit)}."
-      )
+      trouble = describe_trouble(traveler.name, need, finding.end)
+      sentences.push("{trouble}: {describe_finding(finding, unit)}.")
     }
   }
 

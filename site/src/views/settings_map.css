@@ -1,0 +1,21 @@
+.map { display: block; width: 100%; user-select: none; }
+text { fill: var(--muted-foreground); font-size: 13px; text-anchor: middle; }
+.height-tick { text-anchor: end; }
+.rule { fill: none; stroke: var(--border); }
+
+.zone { fill: var(--need); fill-opacity: 0.13; }
+.shaded, .key-shaded { --shade: light-dark(#74dba3, #1f8554); }
+.partial { --shade: light-dark(#dfe8d0, #48523a); }
+.shaded { fill: var(--shade); }
+.edge { fill: none; stroke: var(--need); stroke-width: 3; stroke-linecap: round; }
+.edge-number circle { fill: var(--need); }
+.edge-number text { fill: var(--card); font-size: 12px; font-weight: 700; }
+
+.dot { fill: var(--card); stroke: var(--muted-foreground); }
+.dot.passes { fill: var(--foreground); stroke: var(--foreground); }
+.star { fill: var(--foreground); stroke: var(--card); stroke-linejoin: round; }
+
+.legend + .legend { margin-top: -0.45rem; }
+.key-shaded { height: 0.9em; background: var(--shade); }
+.key-dot { width: 0.7em; height: 0.7em; border: 1px solid; border-radius: 50%; }
+.key-zone { height: 0.9em; background: var(--need); opacity: 0.45; }

@@ -1,0 +1,109 @@
+// The map of height against tilt.
+import ../chart {
+  chart_path, chart_point, chart_size, chart_x, chart_y, plot_bottom, plot_left, plot_size,
+  plot_top, ticks,
+}
+import ../state
+import ../survey { Bounds, Survey }
+import ../units { Unit }
+import ../verdict { passes }
+import ../wording { describe_shading }
+
+pub view SettingsMap() {
+  <section class="panel">
+    <header><h2>"Height against tilt"</h2></header>
+    <svg
+      class="map"
+      viewBox="0 0 {chart_size} {chart_size}"
+      role="img"
+      aria-label="A map of height against tilt. Its edges are listed below."
+    >
+      <Axes bounds={state.survey.bounds} unit={state.unit}/>
+      <Shading survey={state.survey}/>
+      <MountDots bounds={state.survey.bounds}/>
+      <EdgeNumbers survey={state.survey}/>
+    </svg>
+    <Legend survey={state.survey}/>
+  </section>
+}
+
+view Axes(bounds: Bounds, unit: Unit) {
+  for height in ticks(bounds.heights, unit) {
+    y = chart_y(bounds, height)
+    <path class="rule" d="M{plot_left} {y} h{plot_size}"/>
+    <text class="height-tick" x={plot_left - 7.0} y={y} dy="0.35em">{unit.number(height)}</text>
+  }
+  for tilt in ticks(bounds.tilts, :degrees) {
+    x = chart_x(bounds, tilt)
+    <path class="rule" d="M{x} {plot_top} v{plot_size}"/>
+    <text class="tilt-tick" x={x} y={plot_bottom + 19.0}>{Unit.degrees.show(tilt)}</text>
+  }
+  <rect class="rule" x={plot_left} y={plot_top} width={plot_size} height={plot_size}/>
+  <text x={plot_left + plot_size / 2.0} y={chart_size - 10.0}>"Tilt back from upright"</text>
+  <text transform="translate(12 {plot_top + plot_size / 2.0}) rotate(-90)">
+    "Height of the screen's center ({unit.symbol})"
+  </text>
+}
+
+view Shading(survey: Survey) {
+  for zone in survey.zones {
+    <path class="zone need-{zone.need.name}" d={chart_path(survey.bounds, zone.region.patches)}/>
+  }
+  <path
+    class="shaded"
+    class.partial={not survey.without.is_empty()}
+    d={chart_path(survey.bounds, survey.shaded.patches)}
+  />
+  for i, edge in survey.edges key i {
+    <path class="edge need-{edge.cause.need.name}" d={chart_path(survey.bounds, edge.lines())}/>
+  }
+}
+
+view EdgeNumbers(survey: Survey) {
+  for i, edge in survey.edges key i {
+    at = chart_point(survey.bounds, edge.middle())
+    angle = edge.up.atan2(edge.right)
+    (x, y) = (at.x + 15.0 * angle.cos(), at.y - 15.0 * angle.sin())
+    <g class="edge-number need-{edge.cause.need.name}" transform="translate({x} {y})">
+      <circle r="9.5"/>
+      <text dy="0.35em">{i + 1}</text>
+    </g>
+  }
+}
+
+view MountDots(bounds: Bounds) {
+  live settings = state.plan.mount.settings()
+  live radius = if @settings.size > 300 { 2.0 } else { 3.5 }
+  live best = chart_point(bounds, state.suggested)
+
+  for i, setting in @settings key i {
+    at = chart_point(bounds, setting)
+    <circle class="dot" class.passes={passes(state.plan, setting)} cx={at.x} cy={at.y} r={@radius}/>
+  }
+  <path
+    class="star"
+    transform="translate({@best.x} {@best.y})"
+    d="M0-10 2.9-4 9.5-3.1 4.8 1.5 5.9 8.1 0 5-5.9 8.1-4.8 1.5-9.5-3.1-2.9-4z"
+  />
+}
+
+view Legend(survey: Survey) {
+  <ul class="legend">
+    if not survey.shaded.patches.is_empty() {
+      <li>
+        <i class="key-shaded" class.partial={not survey.without.is_empty()}></i>
+        "Suits {describe_shading(survey.without)}"
+      </li>
+    }
+    <li><i class="key-dot"></i>"On the mount"</li>
+    <li>
+      "★ " if passes(state.plan, state.suggested) { "Suggested" } else { "Closest" }
+    </li>
+  </ul>
+  <ul class="legend">
+    <li>"Fails on:"</li>
+    for zone in survey.zones {
+      <li><i class="key-zone need-{zone.need.name}"></i>{zone.need.label}</li>
+    }
+  </ul>
+}

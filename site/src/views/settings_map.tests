@@ -1,0 +1,70 @@
+import test_tabs { BrowserTab, css, open_tab }
+import ../examples { Example }
+import ../fixtures { encloses }
+import ../kiosk { Point }
+import ../page_helpers { enter, open_with }
+
+with test_tabs
+
+// The hall's map runs from -5° to 50° and from 85 to 135 cm, over 436 units each way.
+fn is_painted(tab: BrowserTab, selector: Str, centimeters: F64, degrees: F64) -> Bool {
+  point = Point {
+    x: 52.0 + (degrees + 5.0) / 55.0 * 436.0,
+    y: 448.0 - (centimeters - 85.0) / 50.0 * 436.0,
+  }
+
+  path = tab.attribute(css(selector), "d") else panic("there's no such path")
+  path.split('M').list().any(patch => encloses(patch.words().list().map(read_point), point))
+}
+
+fn read_point(pair: Str) -> Point {
+  numbers = pair.split(',').list().filter_map(it => it.to_float())
+  Point { x: numbers[0], y: numbers[1] }
+}
+
+test "each part of the map is painted for what happens there" {
+  tab = open_tab("/")
+  layers = [".shaded", ".zone.need-reach", ".zone.need-sight", ".zone.need-glare"]
+  places = [(109.0, 16.0), (125.0, 9.0), (109.0, 10.0), (109.0, 30.0)]
+  for i, layer in layers {
+    for j, (height, tilt) in places { expect is_painted(tab, layer, height, tilt) == (i == j) }
+  }
+
+  // Upright, the screen's bottom edge meets the shelf when its center is at 93.5 cm.
+  expect is_painted(tab, ".zone.need-shelf", 93.4, 0.1)
+  expect not is_painted(tab, ".zone.need-shelf", 93.6, 0.1)
+}
+
+test "there's a dot for each of the mount's settings, and a star on the suggestion" {
+  tab = open_tab("/")
+  expect tab.count(css(".dot")) == 45 and tab.count(css(".dot.passes")) == 3
+  expect tab.count(css(".dot.passes[cx='250.2'][cy='230']")) == 1
+  expect tab.attribute(css(".star"), "transform") == "translate(250.2 273.6)"
+  expect tab.attribute(css(".tilt-tick", text: "20°"), "x") == "250.2"
+  expect tab.attribute(css(".height-tick", text: "110"), "y") == "230"
+  tab.click("in")
+  expect tab.texts(css(".height-tick")) == ["35", "40", "45", "50"]
+}
+
+test "each edge is explained, and follows the plan" {
+  tab = open_tab("/")
+  expect tab.texts(css(".edges li")) == [
+    "Past the top edge: Maya can't reach the top corners.",
+    "Past the upper right edge: Maya sees the light reflected in the screen.",
+    "Past the bottom edge: Jonas can't reach the bottom corners.",
+    "Past the left edge: Jonas sees the bottom corners at too steep an angle.",
+  ]
+  expect tab.texts(css(".edge-number.need-glare")) == ["2"] and tab.count(css(".edges p")) == 0
+  enter(tab, "Shelf height (cm)", "95")
+  expect tab.texts(css(".edges li"))[2] == "Past the bottom edge: The shelf is in Maya's way."
+}
+
+test "it tells a mount that misses the shading from a kiosk that can't work" {
+  expect open_with(Example.coarse_mount.plan()).texts(css(".edges p"))
+    == ["The shading suits everyone, but the mount has no hole and tilt stop inside it."]
+  tab = open_with(Example.bag_shelf.plan())
+  expect tab.is_visible("Nothing on the map suits everyone. The shading suits everyone but Maya.")
+  expect tab.count(css(".shaded.partial")) == 1 and tab.count(css(".dot.passes")) == 0
+  enter(tab, "Shelf depth (cm)", "100")
+  expect tab.texts(css(".edges p")) == ["Nothing on the map suits everyone, so nothing is shaded."]
+}
