@@ -1,5 +1,4 @@
 import ./views/answer { Answer }
-import ./views/edge_list { EdgeList }
 import ./views/inputs { Inputs }
 import ./views/settings_map { SettingsMap }
 import ./views/side_view { SideView }
@@ -22,7 +21,6 @@ view Page() {
         <SideView/>
         <SettingsMap/>
       </div>
-      <EdgeList/>
     </main>
     <Inputs/>
   </div>

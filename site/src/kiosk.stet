@@ -11,6 +11,8 @@ pub fn Point.toward(self, other: Point, share: F64) -> Point {
   Point { x: @x + (other.x - @x) * share, y: @y + (other.y - @y) * share }
 }
 
+pub fn Point.distance_to(self, other: Point) -> F64 { (other.x - @x).hypot(other.y - @y) }
+
 pub fn radians(angle: Int) -> F64 { (F64(angle) / F64(degree)).to_radians() }
 
 pub fn nearest(amount: F64) -> Int { amount.round().to_int() else panic("a measure is finite") }

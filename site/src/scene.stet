@@ -31,7 +31,7 @@ pub fn arc_ends(kiosk: Kiosk, traveler: Traveler) -> List<Point> {
 pub fn arm(kiosk: Kiosk, traveler: Traveler) -> List<Point> {
   shoulder = kiosk.shoulder(traveler)
   target = if examine(kiosk, traveler, :reach).end == :top { kiosk.top() } else { kiosk.bottom() }
-  distance = (target.x - shoulder.x).hypot(target.y - shoulder.y)
+  distance = shoulder.distance_to(target)
   length = arc_radius(kiosk, traveler)
   span = min(length, distance)
   fingertip = shoulder.toward(target, span / distance)

@@ -20,6 +20,10 @@ pub fn Bounds.of(plan: Plan) -> Bounds {
   Bounds { heights, tilts }
 }
 
+pub fn Bounds.has(self, setting: Setting) -> Bool {
+  @heights.has(setting.height) and @tilts.has(setting.tilt)
+}
+
 fn widen(edit range: Limits, value: Int, margin: Int, widest: Limits) {
   range.low = max(min(range.low, value - margin), widest.low)
   range.high = min(max(range.high, value + margin), widest.high)

@@ -18,6 +18,8 @@ pub data Limits { low: Int, high: Int }
 pub fn Limits.has(self, amount: Int) -> Bool { @low <= amount <= @high }
 pub fn Limits.span(self) -> F64 { F64(@high - @low) }
 
+pub fn Unit.half(self) -> Int { @size / 2 }
+
 // The bare number, to two places at most.
 pub fn Unit.number(self, amount: Int) -> Text {
   without_zeros((F64(amount) / F64(@size)).to_fixed(2))

@@ -1,7 +1,8 @@
+.edges { display: grid; gap: 0.5rem; }
+
 ol {
   display: grid;
-  grid-template-columns: repeat(auto-fill, minmax(min(26rem, 100%), 1fr));
-  gap: 0.5rem 1.5rem;
+  gap: 0.35rem;
   margin: 0;
   padding: 0;
   counter-reset: edge;

@@ -6,16 +6,15 @@ import ../wording { describe_shading, describe_trouble }
 pub view EdgeList() {
   live survey = state.survey
 
-  <section class="panel edges">
-    <h2>"What bounds the shading"</h2>
+  <div class="edges">
     if @survey.shaded.patches.is_empty() {
-      <p>"Nothing on the map suits everyone, so nothing is shaded."</p>
+      <p>"Nothing on the map suits everyone, so nothing is green."</p>
     } else if not @survey.without.is_empty() {
       <p>
-        "Nothing on the map suits everyone. The shading suits {describe_shading(@survey.without)}."
+        "Nothing on the map suits everyone. The green area suits {describe_shading(@survey.without)}."
       </p>
     } else if not passes(state.plan, state.suggested) {
-      <p>"The shading suits everyone, but the mount has no hole and tilt stop inside it."</p>
+      <p>"The green area suits everyone, but the mount has no hole and tilt stop inside it."</p>
     }
     <ol>
       for i, edge in @survey.edges key i {
@@ -28,7 +27,7 @@ pub view EdgeList() {
       }
     </ol>
     if @survey.is_cut_off() {
-      <p class="muted">"Where it has no edge, the shading runs off the map."</p>
+      <p class="muted">"Where it has no edge, the green area runs off the map."</p>
     }
-  </section>
+  </div>
 }

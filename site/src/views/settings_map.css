@@ -1,4 +1,4 @@
-.map { display: block; width: 100%; user-select: none; }
+.map { display: block; width: 100%; cursor: crosshair; user-select: none; }
 text { fill: var(--muted-foreground); font-size: 13px; text-anchor: middle; }
 .height-tick { text-anchor: end; }
 .rule { fill: none; stroke: var(--border); }
@@ -13,6 +13,7 @@ text { fill: var(--muted-foreground); font-size: 13px; text-anchor: middle; }
 
 .dot { fill: var(--card); stroke: var(--muted-foreground); }
 .dot.passes { fill: var(--foreground); stroke: var(--foreground); }
+.cursor { fill: none; stroke: var(--foreground); stroke-width: 2; }
 .star { fill: var(--foreground); stroke: var(--card); stroke-linejoin: round; }
 
 .legend + .legend { margin-top: -0.45rem; }

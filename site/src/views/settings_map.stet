@@ -3,28 +3,62 @@ import ../chart {
   chart_path, chart_point, chart_size, chart_x, chart_y, plot_bottom, plot_left, plot_size,
   plot_top, ticks,
 }
+import ../kiosk { Point }
+import ../picking { pick_setting }
 import ../state
 import ../survey { Bounds, Survey }
 import ../units { Unit }
 import ../verdict { passes }
 import ../wording { describe_shading }
+import ./edge_list { EdgeList }
 
 pub view SettingsMap() {
+  var is_pressed = false
+
   <section class="panel">
-    <header><h2>"Height against tilt"</h2></header>
+    <header>
+      <h2>"Height against tilt"</h2>
+      if state.shown == state.suggested {
+        <small class="muted screen-only">"Click or drag to try a setting"</small>
+      } else {
+        <button class="small screen-only" on.click={state.end_trial()}>"Back to the ★"</button>
+      }
+    </header>
+    // A finger may be starting to scroll, so it only picks when it lifts.
     <svg
       class="map"
       viewBox="0 0 {chart_size} {chart_size}"
       role="img"
       aria-label="A map of height against tilt. Its edges are listed below."
+      on.pointerdown={
+        @is_pressed = event.button == 0
+        if @is_pressed and not event.touch { try_at(event) }
+      }
+      on.pointermove={if @is_pressed and not event.touch { try_at(event) }}
+      on.pointerup={
+        if @is_pressed { try_at(event) }
+        @is_pressed = false
+      }
+      on.pointercancel={@is_pressed = false}
     >
       <Axes bounds={state.survey.bounds} unit={state.unit}/>
       <Shading survey={state.survey}/>
       <MountDots bounds={state.survey.bounds}/>
       <EdgeNumbers survey={state.survey}/>
+      <Cursor at={chart_point(state.survey.bounds, state.shown)}/>
     </svg>
     <Legend survey={state.survey}/>
+    <EdgeList/>
   </section>
+}
+
+fn try_at(event: PointerEvent) {
+  point = Point { x: event.x * chart_size / event.width, y: event.y * chart_size / event.height }
+  state.try_setting(pick_setting(state.survey.bounds, state.plan.mount, state.unit, point))
+}
+
+view Cursor(at: Point) {
+  <circle class="cursor" cx={at.x} cy={at.y} r="12"/>
 }
 
 view Axes(bounds: Bounds, unit: Unit) {

@@ -61,10 +61,12 @@ test "each edge is explained, and follows the plan" {
 
 test "it tells a mount that misses the shading from a kiosk that can't work" {
   expect open_with(Example.coarse_mount.plan()).texts(css(".edges p"))
-    == ["The shading suits everyone, but the mount has no hole and tilt stop inside it."]
+    == ["The green area suits everyone, but the mount has no hole and tilt stop inside it."]
   tab = open_with(Example.bag_shelf.plan())
-  expect tab.is_visible("Nothing on the map suits everyone. The shading suits everyone but Maya.")
+  expect tab.is_visible(
+    "Nothing on the map suits everyone. The green area suits everyone but Maya."
+  )
   expect tab.count(css(".shaded.partial")) == 1 and tab.count(css(".dot.passes")) == 0
   enter(tab, "Shelf depth (cm)", "100")
-  expect tab.texts(css(".edges p")) == ["Nothing on the map suits everyone, so nothing is shaded."]
+  expect tab.texts(css(".edges p")) == ["Nothing on the map suits everyone, so nothing is green."]
 }

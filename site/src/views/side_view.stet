@@ -7,6 +7,7 @@ import ../state
 import ../units { Unit }
 import ../wording { describe_setting }
 import ./people { People }
+import ./sliders { Sliders }
 
 pub view SideView() {
   var is_close_up = false
@@ -42,6 +43,7 @@ pub view SideView() {
       <li><i class="key-light"></i>"Reflected light"</li>
       <li><i class="key-unmet"></i>"Fails"</li>
     </ul>
+    <Sliders/>
   </section>
 }
 

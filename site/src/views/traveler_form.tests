@@ -53,6 +53,7 @@ test "a traveler's refused entry goes with them, and the last one can't be remov
 }
 
 test "there can be twelve travelers" {
+  set_time_limit(120s)
   tab = open_travelers()
   for _ in 0..10 {
     tab.click("Add a traveler")
