@@ -1,5 +1,6 @@
 import ./views/answer { Answer }
 import ./views/inputs { Inputs }
+import ./views/margins { Margins }
 import ./views/settings_map { SettingsMap }
 import ./views/side_view { SideView }
 import ./views/toolbar { Toolbar }
@@ -21,6 +22,7 @@ view Page() {
         <SideView/>
         <SettingsMap/>
       </div>
+      <Margins/>
     </main>
     <Inputs/>
   </div>

@@ -1,0 +1,30 @@
+import test_tabs { css }
+import ../fixtures { at, fixed_at }
+import ../page_helpers { open_with }
+
+with test_tabs
+
+test "the table gives each traveler's margins, rounded against the setting" {
+  // These are the cases that findings.tests works out. Tia's light is at atan(140 / 160), and her
+  // top edge at -atan(30 / 40), which are 78.06° apart.
+  tab = open_with(fixed_at(at(120, 0)))
+  expect tab.texts(css(".margins th")) == ["Traveler", "Reach", "Viewing angle", "Glare", "Shelf"]
+  expect tab.texts(css(".margins td strong, .margin")) == [
+    "Sam", "6.1 cm to spare", "15.7° to spare", "34.3° clear", "30.0 cm clear",
+    "Tia", "16.1 cm to spare", "8.4° over", "78.0° clear", "30.0 cm clear",
+  ]
+  expect tab.texts(css(".margin.unmet")) == ["8.4° over"]
+  expect tab.texts(css(".badge")) == ["Leaves out Tia"]
+  tab.click("in")
+  expect tab.texts(css(".margin"))[..4]
+    == ["2.4 in to spare", "15.7° to spare", "34.3° clear", "11.8 in clear"]
+}
+
+test "a trial that the mount doesn't offer is marked, even if it passes" {
+  tab = open_with(fixed_at(at(120, 0)))
+  tab.type("Try a tilt", "34")
+  expect tab.texts(css(".margins h2")) == ["At 120 cm high, tilted 17°"]
+  expect tab.texts(css(".badge")) == ["Not on this mount", "Suits everyone"]
+  expect tab.count(css(".margin.unmet")) == 0
+  expect tab.texts(css(".answer h2")) == ["No setting on this mount suits everyone"]
+}
