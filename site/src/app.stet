@@ -1,3 +1,5 @@
+import widgets/toasts
+import widgets/tooltips
 import ./views/answer { Answer }
 import ./views/inputs { Inputs }
 import ./views/margins { Margins }
@@ -26,4 +28,6 @@ view Page() {
     </main>
     <Inputs/>
   </div>
+  <toasts.ToastList/>
+  <tooltips.Tooltips/>
 }

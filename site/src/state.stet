@@ -1,5 +1,6 @@
 // What the page knows, and the ways to change it.
 import storage
+import extra/undo
 import ./examples { Example }
 import ./kiosk { Kiosk }
 import ./plan { Plan, Setting }
@@ -7,7 +8,12 @@ import ./suggestion { suggest }
 import ./survey { Survey }
 import ./units { Unit }
 
-live saved_plan = storage.slot("plan", Example.check_in_hall.plan())
+var history = undo.History<Plan>.new()
+
+// An Undo here mustn't erase what was done in another tab.
+live saved_plan =
+  storage.slot("plan", Example.check_in_hall.plan(), on.outside_change: @history.clear())
+
 live uses_inches = storage.slot("uses_inches", false)
 
 var trial: Setting? = none
@@ -31,12 +37,30 @@ pub fn set_unit(chosen: Unit) { @uses_inches.set(chosen == :inches) }
 pub fn change(make_change: fn(edit Plan)) {
   var changed = copy @plan
   make_change(edit changed)
-  @saved_plan.set(changed)
+  save(changed)
 }
 
 pub fn open(opened: Plan) {
-  @saved_plan.set(opened)
+  save(opened)
   end_trial()
+}
+
+fn save(changed: Plan) {
+  if changed != @saved_plan.value { @history.record(@saved_plan.value) }
+  @saved_plan.set(changed)
+}
+
+pub live can_undo = @history.can_undo()
+pub live can_redo = @history.can_redo()
+
+pub fn undo_change() {
+  var restored = copy @saved_plan.value
+  if @history.undo(edit restored) { @saved_plan.set(restored) }
+}
+
+pub fn redo_change() {
+  var restored = copy @saved_plan.value
+  if @history.redo(edit restored) { @saved_plan.set(restored) }
 }
 
 // Picking the suggestion goes back to following it.

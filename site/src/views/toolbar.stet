@@ -2,11 +2,30 @@
 import icons { Icon }
 import widgets/menus
 import ../examples { Example }
+import ../sharing
 import ../state
 import ../units { Unit }
 
 pub view Toolbar() {
   <div class="row screen-only">
+    <button
+      class="ghost icon"
+      aria-label="Undo"
+      data-tip="Undo"
+      disabled={not state.can_undo}
+      on.click={state.undo_change()}
+    >
+      <Icon name={icons.undo_2}/>
+    </button>
+    <button
+      class="ghost icon"
+      aria-label="Redo"
+      data-tip="Redo"
+      disabled={not state.can_redo}
+      on.click={state.redo_change()}
+    >
+      <Icon name={icons.redo_2}/>
+    </button>
     <div class="segmented" role="group" aria-label="Units">
       for unit in [Unit.centimeters, Unit.inches] {
         <button aria-pressed={state.unit == unit} on.click={state.set_unit(unit)}>
@@ -20,5 +39,9 @@ pub view Toolbar() {
         <menus.MenuItem on.click={state.open(example.plan())}>{example.title}</menus.MenuItem>
       }
     </menus.Menu>
+    <button aria-label="Copy link" on.click={sharing.copy_link()}>
+      <Icon name={icons.link}/>
+      <span class="wide-only">"Copy link"</span>
+    </button>
   </div>
 }

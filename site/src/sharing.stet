@@ -1,0 +1,33 @@
+// Passes a plan on in a link. It goes after the #, which a browser doesn't send to the site's host.
+import browser
+import json
+import router
+import widgets/toasts
+import ./plan { Plan }
+import ./state
+
+pub action copy_link() {
+  skip if running
+
+  link: Href = "#plan={json.encode(state.plan)}"
+  if await Clipboard.write("{window.location.href.cut('#').0}{link}") {
+    toasts.show("Copied a link to this plan.", kind: :success)
+  } else {
+    toasts.show("This browser wouldn't copy the link.", kind: :error)
+  }
+}
+
+task open_link {
+  restart on router.url
+
+  text = copy (router.fragment().strip_prefix("plan=") else return)
+  if json.try_decode<Plan>(text) is some(shared) {
+    state.open(shared)
+    toasts.show("Opened the link's plan. Undo brings back the one before.")
+  } else {
+    toasts.show("That link is damaged, so the plan hasn't changed.", kind: :error)
+  }
+
+  // Otherwise a reload would put the link's plan back over later edits.
+  router.replace("/")
+}
