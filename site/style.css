@@ -8,6 +8,15 @@
   --pass: light-dark(#0d7a46, #4fd394);
   --fail: light-dark(#c22c2c, #ff8b80);
   --glare: light-dark(#b86e00, #f5b638);
+
+  /* The drawings' colors. In a view's own sheet, light-dark() would send the page tests to Chromium. */
+  --room: light-dark(#f6f9fc, #121821);
+  --slab: light-dark(#dbe2ea, #28313d);
+  --post: light-dark(#aab5c2, #566273);
+  --shelf: light-dark(#66748a, #93a0b2);
+  --case: light-dark(#1d2733, #c9d2de);
+  --suits-all: light-dark(#74dba3, #1f8554);
+  --suits-some: light-dark(#dfe8d0, #48523a);
 }
 
 .need-reach { --need: light-dark(#c8326b, #ff85b1); }

@@ -4,8 +4,8 @@ text { fill: var(--muted-foreground); font-size: 13px; text-anchor: middle; }
 .rule { fill: none; stroke: var(--border); }
 
 .zone { fill: var(--need); fill-opacity: 0.13; }
-.shaded, .key-shaded { --shade: light-dark(#74dba3, #1f8554); }
-.partial { --shade: light-dark(#dfe8d0, #48523a); }
+.shaded, .key-shaded { --shade: var(--suits-all); }
+.partial { --shade: var(--suits-some); }
 .shaded { fill: var(--shade); }
 .edge { fill: none; stroke: var(--need); stroke-width: 3; stroke-linecap: round; }
 .edge-number circle { fill: var(--need); }

@@ -1,5 +1,4 @@
 .side-view {
-  --room: light-dark(#f6f9fc, #121821);
   display: block;
   width: 100%;
   border-radius: 8px;
@@ -8,11 +7,11 @@
 
 .glass, .reflected, .lamp, .dimension { vector-effect: non-scaling-stroke; }
 
-.slab { fill: light-dark(#dbe2ea, #28313d); }
-.post { fill: light-dark(#aab5c2, #566273); }
+.slab { fill: var(--slab); }
+.post { fill: var(--post); }
 .hole { fill: var(--room); }
-.shelf { fill: light-dark(#66748a, #93a0b2); }
-.case { fill: light-dark(#1d2733, #c9d2de); }
+.shelf { fill: var(--shelf); }
+.case { fill: var(--case); }
 .glass { stroke: #38b6ff; stroke-width: 3; }
 
 .lamp { fill: #ffd43b; stroke: var(--glare); stroke-width: 1.5; }
