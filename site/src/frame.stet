@@ -40,3 +40,11 @@ pub fn Frame.around(plan: Plan, setting: Setting, shows_light: Bool) -> Frame {
   size = max(right - left, top * 1.12)
   Frame { left: (left + right - size) / 2.0, size }
 }
+
+// Moves labels, which are in order from the top, down until they don't overlap.
+pub fn spread_out(take ys: List<F64>, line_height: F64) -> List<F64> {
+  for i in 1..ys.size { ys[i] = max(ys[i], ys[i - 1] + line_height) }
+  ys
+}
+
+expect spread_out([0.0, 0.0, 15.0, 50.0], 10.0) == [0.0, 10.0, 20.0, 50.0]

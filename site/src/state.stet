@@ -3,7 +3,7 @@ import storage
 import extra/undo
 import ./examples { Example }
 import ./kiosk { Kiosk }
-import ./plan { Plan, Setting }
+import ./plan { Light, LightDistance, Plan, Setting }
 import ./suggestion { suggest }
 import ./survey { Survey }
 import ./units { Unit }
@@ -18,7 +18,17 @@ live uses_inches = storage.slot("uses_inches", false)
 
 var trial: Setting? = none
 
-pub live plan: Plan = @saved_plan.value
+// Where the light is being dragged to. It's saved, as one step, when it's let go.
+var held_light: LightDistance? = none
+
+pub live plan: Plan = match @held_light {
+  some(distance) => Plan {
+    ..@saved_plan.value,
+    light: Light { ..@saved_plan.value.light, distance },
+  }
+  none => @saved_plan.value
+}
+
 pub live unit = if @uses_inches.value { Unit.inches } else { Unit.centimeters }
 pub live suggested = suggest(@plan)
 pub live survey = Survey(@plan, @suggested)
@@ -35,7 +45,7 @@ pub live kiosk = Kiosk(@plan, @shown)
 pub fn set_unit(chosen: Unit) { @uses_inches.set(chosen == :inches) }
 
 pub fn change(make_change: fn(edit Plan)) {
-  var changed = copy @plan
+  var changed = copy @saved_plan.value
   make_change(edit changed)
   save(changed)
 }
@@ -43,6 +53,13 @@ pub fn change(make_change: fn(edit Plan)) {
 pub fn open(opened: Plan) {
   save(opened)
   end_trial()
+}
+
+pub fn drag_light(distance: LightDistance) { @held_light = distance }
+pub fn put_light_back() { @held_light = none }
+
+pub fn drop_light() {
+  if @held_light.take() is some(distance) { change(it => it.light.distance = distance) }
 }
 
 fn save(changed: Plan) {

@@ -1,6 +1,6 @@
 // The travelers in the side view, with their arcs and sight lines.
-import ../frame { drawn, drawn_points }
-import ../kiosk { Kiosk }
+import ../frame { drawn, drawn_points, spread_out }
+import ../kiosk { Kiosk, Point }
 import ../plan { Traveler }
 import ../scene { arc_ends, arc_radius, glare_ray, sight_lines }
 import ../state
@@ -8,21 +8,28 @@ import ../units { cm }
 import ../verdict { meets, suits }
 import ./figure { Figure }
 
-pub view People(kiosk: Kiosk) {
+// `only` is the name of the one traveler to draw, or is empty for all of them.
+pub view People(kiosk: Kiosk, only: Str, line_height: F64) {
   live travelers = state.plan.travelers
   live numbered = List.filled_by(@travelers.size, i => (i, @travelers[i]))
-  live name_x = (@travelers.map(it => drawn(kiosk.eye(it)).x).max() else 0.0) + 24.0
 
   // The tallest goes at the back, so that every head shows.
-  for (i, traveler) in @numbered.sorted_by(it => -it.1.eye_height) key i {
+  live chosen =
+    @numbered.filter(it => only.is_empty() or it.1.name == only).sorted_by(it => -it.1.eye_height)
+  live name_ys = spread_out(@chosen.map(it => drawn(kiosk.eye(it.1)).y), line_height)
+  live name_x = (@travelers.map(it => drawn(kiosk.eye(it)).x).max() else 0.0) + 24.0
+
+  for (i, traveler) in @chosen key i {
     <g class="person-{i % 6}"><Figure kiosk={kiosk} traveler={traveler}/></g>
   }
-  for (i, traveler) in @numbered key i {
-    <g class="person-{i % 6}"><Lines kiosk={kiosk} traveler={traveler} name_x={@name_x}/></g>
+  for rank, (i, traveler) in @chosen key i {
+    <g class="person-{i % 6}">
+      <Lines kiosk={kiosk} traveler={traveler} name_at={Point { x: @name_x, y: @name_ys[rank] }}/>
+    </g>
   }
 }
 
-view Lines(kiosk: Kiosk, traveler: Traveler, name_x: F64) {
+view Lines(kiosk: Kiosk, traveler: Traveler, name_at: Point) {
   live eye = drawn(kiosk.eye(traveler))
   live is_suited = suits(kiosk, traveler)
 
@@ -36,7 +43,7 @@ view Lines(kiosk: Kiosk, traveler: Traveler, name_x: F64) {
     <polyline class="glare" points={drawn_points(ray)}/>
   }
   <circle class="eye" cx={@eye.x} cy={@eye.y} r="1.7"/>
-  <text class="name" class.left-out={not @is_suited} x={name_x} y={@eye.y} dy="0.35em">
+  <text class="name" class.left-out={not @is_suited} x={name_at.x} y={name_at.y} dy="0.35em">
     if @is_suited { {traveler.name} } else { "{traveler.name} is left out" }
   </text>
 }

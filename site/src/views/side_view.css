@@ -3,7 +3,11 @@
   width: 100%;
   border-radius: 8px;
   background: var(--room);
+  touch-action: pan-y pinch-zoom;
+  user-select: none;
 }
+
+select { max-width: 9rem; min-height: 2rem; padding-block: 0; }
 
 .glass, .reflected, .lamp, .dimension { vector-effect: non-scaling-stroke; }
 
@@ -14,7 +18,8 @@
 .case { fill: var(--case); }
 .glass { stroke: #38b6ff; stroke-width: 3; }
 
-.lamp { fill: #ffd43b; stroke: var(--glare); stroke-width: 1.5; }
+.lamp { fill: #ffd43b; stroke: var(--glare); stroke-width: 1.5; cursor: ew-resize; }
+.hint { fill: var(--muted-foreground); font-size: 0.9em; text-anchor: middle; }
 .incoming { fill: #ffd43b; fill-opacity: 0.17; }
 .reflected { fill: #ffa41b; fill-opacity: 0.22; stroke: var(--glare); stroke-opacity: 0.5; }
 

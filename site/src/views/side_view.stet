@@ -1,42 +1,39 @@
 // The kiosk from the side, with arm arcs, sight lines and reflected light.
 import ../frame { Frame, drawn_points, in_cm }
-import ../kiosk { Kiosk }
-import ../plan { Light }
+import ../kiosk { Kiosk, nearest }
+import ../plan { Light, light_distance_limits }
 import ../scene { incoming_light, reflected_light }
 import ../state
-import ../units { Unit }
+import ../units { Unit, cm }
 import ../wording { describe_setting }
 import ./people { People }
 import ./sliders { Sliders }
 
 pub view SideView() {
   var is_close_up = false
-  live frame = Frame.around(state.plan, state.shown, not @is_close_up)
+  var chosen_name = ""
+
+  // The choice lapses if that traveler is renamed or removed.
+  live only = if state.plan.travelers.any(it => it.name == @chosen_name) {
+    @chosen_name
+  } else {
+    ""
+  }
 
   <section class="panel">
     <header>
       <h2>"Side view"</h2>
-      <button
-        class="small screen-only"
-        aria-pressed={@is_close_up}
-        on.click={@is_close_up = not @is_close_up}
-      >
-        "Close up"
-      </button>
+      <div class="row screen-only">
+        <select aria-label="Who to draw" value={@only} on.change={@chosen_name = value}>
+          <option value="">"Everyone"</option>
+          for i, traveler in state.plan.travelers key i {
+            <option value={traveler.name}>"Only {traveler.name}"</option>
+          }
+        </select>
+        <label><input type="checkbox" role="switch" checked={edit @is_close_up}/> "Close up"</label>
+      </div>
     </header>
-    <svg
-      class="side-view"
-      viewBox="{@frame.left} {@frame.top()} {@frame.size} {@frame.size}"
-      font-size={@frame.pixel() * 14.0}
-      role="img"
-      aria-label="The kiosk from the side, {describe_setting(state.shown, state.unit)}"
-    >
-      <Room frame={@frame} kiosk={state.kiosk} light={state.plan.light}/>
-      <Stand frame={@frame} kiosk={state.kiosk}/>
-      <People kiosk={state.kiosk}/>
-      <polyline class="glass" points={drawn_points([state.kiosk.top(), state.kiosk.bottom()])}/>
-      <Lamp frame={@frame} light={state.plan.light}/>
-    </svg>
+    <Drawing is_close_up={@is_close_up} only={@only}/>
     <ul class="legend">
       <li><i class="key-arc"></i>"Reach at the screen's sides"</li>
       <li><i class="key-sight"></i>"Sight line"</li>
@@ -45,6 +42,52 @@ pub view SideView() {
     </ul>
     <Sliders/>
   </section>
+}
+
+// The frame holds still during a drag, or the light would slide out from under the pointer.
+data Drag { frame: Frame, start_x: F64, start_distance: Int }
+
+view Drawing(is_close_up: Bool, only: Str) {
+  var drag: Drag? = none
+  live frame = @drag?.frame else Frame.around(state.plan, state.shown, not is_close_up)
+
+  fn follow(event: PointerEvent) {
+    held = @drag else return
+    moved = (event.client_x - held.start_x) / event.width * held.frame.size
+    distance = held.start_distance + nearest(moved) * cm
+    state.drag_light(distance.clamp(light_distance_limits.low, light_distance_limits.high))
+  }
+
+  <svg
+    class="side-view"
+    viewBox="{@frame.left} {@frame.top()} {@frame.size} {@frame.size}"
+    font-size={@frame.pixel() * 14.0}
+    role="img"
+    aria-label="The kiosk from the side, {describe_setting(state.shown, state.unit)}"
+    on.pointermove={follow(event)}
+    on.pointerup={
+      @drag = none
+      state.drop_light()
+    }
+    on.pointercancel={
+      @drag = none
+      state.put_light_back()
+    }
+  >
+    <Room frame={@frame} kiosk={state.kiosk} light={state.plan.light}/>
+    <Stand kiosk={state.kiosk}/>
+    <People kiosk={state.kiosk} only={only} line_height={@frame.pixel() * 16.0}/>
+    <polyline class="glass" points={drawn_points([state.kiosk.top(), state.kiosk.bottom()])}/>
+    <Lamp
+      frame={@frame}
+      light={state.plan.light}
+      on.grab={@drag = Drag {
+        frame: @frame,
+        start_x: value,
+        start_distance: state.plan.light.distance,
+      }}
+    />
+  </svg>
 }
 
 view Room(frame: Frame, kiosk: Kiosk, light: Light) {
@@ -62,7 +105,10 @@ view Room(frame: Frame, kiosk: Kiosk, light: Light) {
   />
 }
 
-view Lamp(frame: Frame, light: Light) {
+view Lamp(frame: Frame, light: Light, on.grab: F64) {
+  <text class="hint screen-only" x={in_cm(light.distance)} y={-in_cm(light.height)} dy="1.3em">
+    "‹ drag ›"
+  </text>
   <rect
     class="lamp"
     x={in_cm(light.distance - light.width / 2)}
@@ -70,11 +116,13 @@ view Lamp(frame: Frame, light: Light) {
     width={in_cm(light.width)}
     height={frame.pixel() * 12.0}
     rx={frame.pixel() * 3.0}
+    on.pointerdown={if event.button == 0 { on.grab(event.client_x) }}
+    on.pointermove={}
   />
 }
 
 // The post with its holes, the shelf, and the case of the screen.
-view Stand(frame: Frame, kiosk: Kiosk) {
+view Stand(kiosk: Kiosk) {
   live holes = state.plan.mount.holes
   live height = in_cm(state.shown.height)
   live post = max(in_cm(@holes.max() else 0), @height) + 6.0

@@ -1,4 +1,4 @@
-import test_tabs { css }
+import test_tabs { css, open_blank_tab, open_tab }
 import ../fixtures { at, fixed_at }
 import ../page_helpers { open_with }
 
@@ -24,7 +24,7 @@ test "a ray is drawn to the eye that sees glare, and only to that one" {
   tab = open_with(fixed_at(at(120, 30)))
   expect tab.count(css(".glare")) == 1
   expect (tab.attribute(css(".glare"), "points") else "").ends_with(" 40,-120")
-  expect tab.texts(css(".side-view .name")) == ["Sam is left out", "Tia"]
+  expect tab.texts(css(".side-view .name")) == ["Tia", "Sam is left out"]
 }
 
 test "the line that fails is marked" {
@@ -33,4 +33,40 @@ test "the line that fails is marked" {
   lower = open_with(fixed_at(at(120, 0)))
   expect lower.count(css(".side-view .unmet")) == 1
     and lower.count(css(".person-1 .sight.unmet")) == 1
+}
+
+test "one traveler can be drawn alone, until they're removed" {
+  tab = open_tab("/")
+  tab.type("Who to draw", "Only Lin")
+  expect tab.texts(css(".side-view .name")) == ["Lin"] and tab.count(css(".figure")) == 1
+  tab.click("Travelers")
+  tab.click("Remove Maya")
+  expect tab.value("Who to draw") == "Lin"
+  tab.click("Remove Lin")
+  expect tab.texts(css(".side-view .name")) == ["Jonas"] and tab.value("Who to draw") == ""
+}
+
+test "the page follows the light as it's dragged, and one Undo takes the drag back" {
+  tab = open_tab("/")
+  tab.point_at(css(".side-view"), 100.0, -273.0)
+  tab.pointer_down()
+  tab.point_at(css(".side-view"), 70.0, -200.0)
+  expect tab.value("Distance (cm)") == "60" and tab.is_disabled("Undo")
+  tab.point_at(css(".side-view"), 20.0, -273.0)
+  tab.pointer_up()
+  tab.point_at(css(".side-view"), 70.0, -273.0)
+  expect tab.value("Distance (cm)") == "10"
+  tab.click("Undo")
+  expect tab.value("Distance (cm)") == "90" and tab.is_disabled("Undo")
+}
+
+test "a drag that's interrupted puts the light back" {
+  tab = open_blank_tab()
+  tab.add_touch_screen()
+  tab.visit("/")
+  tab.finger_down(css(".side-view"), 100.0, -273.0)
+  tab.finger_move(css(".side-view"), 50.0, -273.0)
+  expect tab.value("Distance (cm)") == "40"
+  tab.cancel_touch()
+  expect tab.value("Distance (cm)") == "90" and tab.is_disabled("Undo")
 }
