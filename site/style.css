@@ -57,7 +57,7 @@ body { background: light-dark(#eff2f6, #0c0f14); }
 
 .pictures {
   display: grid;
-  grid-template-columns: repeat(auto-fit, minmax(min(22rem, 100%), 1fr));
+  grid-template-columns: repeat(auto-fit, minmax(min(20rem, 100%), 1fr));
   gap: 1rem;
 }
 
@@ -113,6 +113,7 @@ body { background: light-dark(#eff2f6, #0c0f14); }
 .fields legend { margin-bottom: 0.3rem; padding: 0; font-weight: 650; }
 .fields label { gap: 0.15rem; font-size: 0.78rem; font-weight: 400; }
 .fields input { min-width: 0; width: 100%; font-variant-numeric: tabular-nums; }
+.fields .input:has([aria-invalid="true"]) { border-color: var(--fail); }
 .fields small { display: block; font-size: 0.75rem; line-height: 1.35; }
 .fields > small { color: var(--muted-foreground); }
 .fields > small, .whole-row { grid-column: 1 / -1; }
@@ -120,8 +121,9 @@ body { background: light-dark(#eff2f6, #0c0f14); }
 @media screen and (min-width: 52rem) {
   .page { grid-template-columns: 21.5rem minmax(0, 1fr); }
   .inputs { grid-area: 2 / 1; }
+  .jump { display: none; }
 }
 
 @media print {
-  .screen-only { display: none; }
+  .screen-only, .jump { display: none; }
 }

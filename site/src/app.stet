@@ -1,5 +1,6 @@
 import widgets/toasts
 import widgets/tooltips
+import ./state
 import ./views/answer { Answer }
 import ./views/inputs { Inputs }
 import ./views/margins { Margins }
@@ -19,7 +20,13 @@ view Page() {
       <Toolbar/>
     </header>
     <main class="results">
+      if state.is_saved_plan_unreadable {
+        <p class="alert warning">
+          "The plan saved in this browser couldn't be read, so this is an example."
+        </p>
+      }
       <Answer/>
+      <a class="button jump" href="#measurements">"Enter your measurements ↓"</a>
       <div class="pictures">
         <SideView/>
         <SettingsMap/>

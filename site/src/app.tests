@@ -1,6 +1,7 @@
-import test_tabs { css, open_tab }
-import ./fixtures { simple }
+import test_tabs { css, open_blank_tab, open_tab }
+import ./fixtures { sam, simple }
 import ./page_helpers { enter, open_with, saved_plan }
+import ./plan { Light, Mount, Plan, Screen, Shelf, Traveler }
 
 with test_tabs
 
@@ -39,4 +40,41 @@ test "two tabs keep each other's edits" {
   enter(second, "Height (cm)", "22")
   expect first.value("Height (cm)") == "22" and second.value("Width (cm)") == "31"
   expect first.is_disabled("Undo")
+}
+
+test "a saved plan that can't be read is reported" {
+  tab = open_blank_tab()
+  tab.store(:local, "plan", "[1, 2")
+  tab.visit("/")
+  expect tab.is_visible("The plan saved in this browser couldn't be read, so this is an example.")
+}
+
+test "the largest plan is drawn, and fits a phone" {
+  set_time_limit(120s)
+  tab = open_with(Plan {
+    screen: Screen { width: 15000, height: 15000 },
+    shelf: Shelf { depth: 10000, height: 15000 },
+    mount: Mount {
+      holes: List.filled_by(60, i => 3000 + 19000 * i / 59),
+      stops: List.filled_by(60, i => 12000 * i / 59 - 3000),
+    },
+    light: Light { distance: 200000, height: 200000, width: 50000 },
+    view_limit: 8500,
+    shoulder_drop: 4000,
+    travelers: List.filled_by(12, i => Traveler {
+      ..sam,
+      name: "A traveler, number {i}",
+      eye_height: 6000 + i * 1500,
+      gap: 100,
+    }),
+  })
+
+  tab.resize(360, 740)
+  expect tab.count(css(".dot")) == 3600 and tab.count(css(".margin")) == 48
+  expect not tab.overflows_horizontally(css("html"))
+}
+
+test "random use doesn't break the page" {
+  set_time_limit(120s)
+  open_tab("/").run_random_steps(80)
 }

@@ -37,6 +37,8 @@ pub fn Frame.around(plan: Plan, setting: Setting, shows_light: Bool) -> Frame {
     top = max(top, in_cm(plan.light.height))
   }
 
+  // The labels on either side grow with the room.
+  (left, right) = (min(left, -36.0 - top * 0.16), max(right, 70.0 + top * 0.25))
   size = max(right - left, top * 1.12)
   Frame { left: (left + right - size) / 2.0, size }
 }

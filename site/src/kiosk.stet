@@ -1,7 +1,7 @@
 // Puts the screen, the light and the travelers in the room, and turns them into the screen's frame.
 // This is where the trigonometry is, and each place is rounded to a tenth of a millimeter.
 import ./plan { Light, Plan, Setting, Shelf, Traveler }
-import ./touch_area { Area, Offset, Place, Slope, slope_scale }
+import ./touch_area { Area, Place, Slope, slope_scale }
 import ./units { degree }
 
 // A point in the side view. x is from the pivot toward the traveler, and y is up from the floor.
@@ -99,7 +99,7 @@ pub fn Kiosk.shoulder_place(self, traveler: Traveler) -> Place { @pose.place(@sh
 // How far the screen could drop before the shelf is in its way, or in the way of a straight arm.
 // The eyes are above the shoulder, so they clear whatever it does. A shelf with no depth isn't
 // there.
-pub fn Kiosk.shelf_clearance(self, traveler: Traveler) -> Offset? {
+pub fn Kiosk.shelf_clearance(self, traveler: Traveler) -> Int? {
   if @shelf.depth == 0 { return none }
   shoulder = @shoulder(traveler)
   nearest(min(clearance(@top(), @shelf, shoulder), clearance(@bottom(), @shelf, shoulder)))

@@ -1,4 +1,5 @@
 import ./fixtures { encloses, likely_plan }
+import ./plan { Plan, Setting }
 
 test "the drawing agrees with the verdict, except within rounding of a limit" (seed: u64) {
   plan = likely_plan(seed)
@@ -26,4 +27,15 @@ fn arc_covers_screen(kiosk: Kiosk, traveler: Traveler) -> Bool {
   from = kiosk.shoulder(traveler)
   radius = arc_radius(kiosk, traveler)
   [kiosk.top(), kiosk.bottom()].all(edge => (edge.x - from.x).hypot(edge.y - from.y) <= radius)
+}
+
+test "any plan that the page accepts can be drawn" (plan: Plan, setting: Setting) {
+  kiosk = Kiosk(plan, setting)
+  var points = incoming_light(kiosk, plan.light) + reflected_light(kiosk, plan.light)
+  for traveler in plan.travelers {
+    points += arm(kiosk, traveler) + arc_ends(kiosk, traveler)
+    points += glare_ray(kiosk, plan.light, traveler) else []
+  }
+
+  expect points.all(point => point.x.is_finite() and point.y.is_finite())
 }

@@ -29,6 +29,7 @@ pub live plan: Plan = match @held_light {
   none => @saved_plan.value
 }
 
+pub live is_saved_plan_unreadable = @saved_plan.is_unreadable
 pub live unit = if @uses_inches.value { Unit.inches } else { Unit.centimeters }
 pub live suggested = suggest(@plan)
 pub live survey = Survey(@plan, @suggested)

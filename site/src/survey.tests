@@ -58,3 +58,8 @@ test "the shading and the zones agree with the verdict, and each edge is where i
     }
   }
 }
+
+test "any plan that the page accepts has its mount on the map" (plan: Plan) {
+  bounds = Bounds.of(plan)
+  expect plan.mount.settings().all(setting => bounds.has(setting))
+}

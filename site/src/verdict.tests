@@ -40,6 +40,12 @@ test "a shelf above the shoulder hides what's just behind it" {
   expect not unmet(plan, at(129, 0), tia).has(:shelf)
 }
 
+test "an arm that has to go almost straight up misses the screen by any distance" {
+  plan = Plan { ..simple, shelf: Shelf { depth: 100 * cm, height: 150 * cm } }
+  tucked_under = Traveler { ..sam, eye_height: 60 * cm, gap: 1 * cm }
+  expect Kiosk(plan, at(160, 0)).shelf_clearance(tucked_under) == -11_000 * cm
+}
+
 test "people stand back from a screen that overhangs the shelf" {
   plan = Plan { ..simple, screen: Screen { width: 40 * cm, height: 100 * cm } }
   for degrees in [30, -30] {

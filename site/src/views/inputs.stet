@@ -11,7 +11,7 @@ table Form  | title: Str {
 pub view Inputs() {
   var form = Form.kiosk
 
-  <aside class="panel inputs" aria-label="Measurements">
+  <aside id="measurements" tabindex="-1" class="panel inputs" aria-label="Measurements">
     <tabs.Tabs
       id="forms"
       aria-label="Measurements"

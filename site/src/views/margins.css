@@ -1,5 +1,4 @@
 strong { color: var(--person); }
-.badge { white-space: normal; }
-.margin { display: inline-flex; gap: 0.35rem; align-items: center; font-variant-numeric: tabular-nums; }
+.margin { display: inline-flex; gap: 0.35rem; align-items: center; vertical-align: middle; }
 .margin :global(svg) { color: var(--pass); }
 .unmet, .unmet :global(svg) { color: var(--fail); font-weight: 650; }

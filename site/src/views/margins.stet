@@ -4,8 +4,8 @@ import icons { Icon }
 import extra/data_table
 import ../findings { Finding, examine }
 import ../state
-import ../verdict { Need, left_out }
-import ../wording { describe_finding, describe_setting, list_names }
+import ../verdict { Need }
+import ../wording { describe_finding, describe_setting }
 
 pub data Person { index: Int, name: Text }
 pub Person is fields.Fields
@@ -14,34 +14,16 @@ pub view Margins() {
   live travelers = state.plan.travelers
   live people =
     List.filled_by(@travelers.size, index => Person { index, name: @travelers[index].name })
-  live columns = [data_table.column("name", "Traveler")]
+  live columns = [data_table.column("name", "Traveler", sortable: false)]
     + Need.all.map(need => data_table.column(need.name, need.label, has_data: false))
   live table = data_table.table(@people, person => "{person.index}", @columns)
 
   <section class="panel margins">
-    <header>
-      <h2>"At {describe_setting(state.shown, state.unit)}"</h2>
-      <Badges/>
-    </header>
+    <h2>"Each traveler at {describe_setting(state.shown, state.unit)}"</h2>
     <data_table.Table table={@table} label="How each traveler fares">
       view cell(person, field) { <Cell person={person} need={Need.from_name(field)}/> }
     </data_table.Table>
   </section>
-}
-
-view Badges() {
-  live excluded = left_out(state.plan, state.shown)
-
-  <div class="row">
-    if not state.plan.mount.offers(state.shown) {
-      <span class="badge warning">"Not on this mount"</span>
-    }
-    if @excluded.is_empty() {
-      <span class="badge success">"Suits everyone"</span>
-    } else {
-      <span class="badge danger">"Leaves out {list_names(@excluded)}"</span>
-    }
-  </div>
 }
 
 view Cell(person: Person, need: Need?) {

@@ -15,6 +15,8 @@ test "the table gives each traveler's margins, rounded against the setting" {
   ]
   expect tab.texts(css(".margin.unmet")) == ["8.4° over"]
   expect tab.texts(css(".badge")) == ["Leaves out Tia"]
+  expect tab.texts(css(".troubles li"))
+    == ["Tia sees the bottom corners at too steep an angle: 8.4° over."]
   tab.click("in")
   expect tab.texts(css(".margin"))[..4]
     == ["2.4 in to spare", "15.7° to spare", "34.3° clear", "11.8 in clear"]
@@ -23,7 +25,7 @@ test "the table gives each traveler's margins, rounded against the setting" {
 test "a trial that the mount doesn't offer is marked, even if it passes" {
   tab = open_with(fixed_at(at(120, 0)))
   tab.type("Try a tilt", "34")
-  expect tab.texts(css(".margins h2")) == ["At 120 cm high, tilted 17°"]
+  expect tab.texts(css(".margins h2")) == ["Each traveler at 120 cm high, tilted 17°"]
   expect tab.texts(css(".badge")) == ["Not on this mount", "Suits everyone"]
   expect tab.count(css(".margin.unmet")) == 0
   expect tab.texts(css(".answer h2")) == ["No setting on this mount suits everyone"]

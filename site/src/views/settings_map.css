@@ -1,3 +1,6 @@
+/* If this wrapped, the map would jump under the pointer when its hint gave way to the button. */
+.panel > header { flex-wrap: nowrap; white-space: nowrap; }
+
 .map { display: block; width: 100%; cursor: crosshair; user-select: none; }
 text { fill: var(--muted-foreground); font-size: 13px; text-anchor: middle; }
 .height-tick { text-anchor: end; }
@@ -20,3 +23,7 @@ text { fill: var(--muted-foreground); font-size: 13px; text-anchor: middle; }
 .key-shaded { height: 0.9em; background: var(--shade); }
 .key-dot { width: 0.7em; height: 0.7em; border: 1px solid; border-radius: 50%; }
 .key-zone { height: 0.9em; background: var(--need); opacity: 0.45; }
+
+@media (max-width: 30rem) {
+  text { font-size: 14.5px; }
+}

@@ -19,7 +19,7 @@ pub view SettingsMap() {
     <header>
       <h2>"Height against tilt"</h2>
       if state.shown == state.suggested {
-        <small class="muted screen-only">"Click or drag to try a setting"</small>
+        <small class="muted screen-only">"Click to try a setting"</small>
       } else {
         <button class="small screen-only" on.click={state.end_trial()}>"Back to the ★"</button>
       }

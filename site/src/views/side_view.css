@@ -15,6 +15,7 @@ select { max-width: 9rem; min-height: 2rem; padding-block: 0; }
 .post { fill: var(--post); }
 .hole { fill: var(--room); }
 .shelf { fill: var(--shelf); }
+.shelf.unmet { fill: var(--fail); }
 .case { fill: var(--case); }
 .glass { stroke: #38b6ff; stroke-width: 3; }
 

@@ -5,9 +5,10 @@ import ../plan { Light, light_distance_limits }
 import ../scene { incoming_light, reflected_light }
 import ../state
 import ../units { Unit, cm }
+import ../verdict { meets }
 import ../wording { describe_setting }
 import ./people { People }
-import ./sliders { Sliders }
+import ./trial { Trial }
 
 pub view SideView() {
   var is_close_up = false
@@ -40,7 +41,7 @@ pub view SideView() {
       <li><i class="key-light"></i>"Reflected light"</li>
       <li><i class="key-unmet"></i>"Fails"</li>
     </ul>
-    <Sliders/>
+    <Trial/>
   </section>
 }
 
@@ -132,6 +133,7 @@ view Stand(kiosk: Kiosk) {
   for i, hole in @holes key i { <circle class="hole" cx="0" cy={-in_cm(hole)} r="1.1"/> }
   <rect
     class="shelf"
+    class.unmet={state.plan.travelers.any(traveler => not meets(kiosk, traveler, :shelf))}
     x="0"
     y={-in_cm(kiosk.shelf.height)}
     width={in_cm(kiosk.shelf.depth)}

@@ -70,3 +70,7 @@ test "a drag that's interrupted puts the light back" {
   tab.cancel_touch()
   expect tab.value("Distance (cm)") == "90" and tab.is_disabled("Undo")
 }
+
+test "a shelf that's in the way is marked" {
+  expect open_with(fixed_at(at(89, 0))).count(css(".shelf.unmet")) == 1
+}

@@ -1,4 +1,5 @@
 .slider {
+  display: grid;
   grid-template-columns: 5.2rem minmax(0, 1fr) 4.4rem;
   gap: 0.5rem;
   align-items: center;
@@ -6,4 +7,8 @@
   font-weight: 400;
 }
 
+.slider > * { grid-column: auto; }
+.badge { max-width: 100%; white-space: normal; }
+.troubles { margin: 0; padding-inline-start: 1.1rem; }
+.troubles:empty { display: none; }
 strong { text-align: end; font-variant-numeric: tabular-nums; white-space: nowrap; }

@@ -1,9 +1,11 @@
-// Sliders for trying a setting, which need no pointer.
+// Sliders for trying a setting, and how that setting turns out.
 import ../plan { Setting }
 import ../state
 import ../units { Limits, Unit }
+import ../verdict { left_out }
+import ../wording { list_names, list_troubles }
 
-pub view Sliders() {
+pub view Trial() {
   <div class="screen-only">
     <Slider
       label="Try a height"
@@ -20,6 +22,25 @@ pub view Sliders() {
       on.slide={state.try_setting(Setting { ..state.shown, tilt: value })}
     />
   </div>
+  <Outcome/>
+}
+
+view Outcome() {
+  live excluded = left_out(state.plan, state.shown)
+
+  <div class="row">
+    if not state.plan.mount.offers(state.shown) {
+      <span class="badge warning">"Not on this mount"</span>
+    }
+    if @excluded.is_empty() {
+      <span class="badge success">"Suits everyone"</span>
+    } else {
+      <span class="badge danger">"Leaves out {list_names(@excluded)}"</span>
+    }
+  </div>
+  <ul class="troubles">
+    for i, trouble in list_troubles(state.kiosk, @excluded, state.unit) key i { <li>{trouble}</li> }
+  </ul>
 }
 
 // The slider itself counts half units.
