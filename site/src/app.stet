@@ -32,6 +32,10 @@ view Page() {
         <SettingsMap/>
       </div>
       <Margins/>
+      <small class="muted">
+        "This is a geometric model, and not a check against any accessibility standard. It doesn't "
+        "check knee room, and the sample travelers are made up. Try a mock-up with real people."
+      </small>
     </main>
     <Inputs/>
   </div>
