@@ -20,6 +20,7 @@ pub fn suggest(plan: Plan) -> Setting {
   settings = plan.mount.settings()
   var best = settings[0], best_rating = rate(plan, best)
   for i, setting in settings {
+    // None of the settings that have been tried so far is better than `best`.
     invariant settings.has(best) and best_rating == rate(plan, best)
     invariant every other in settings[..i] { not rate(plan, other).beats(best_rating) }
     invariant every other in settings[..i] { best_rating.left_out <= left_out(plan, other).size }

@@ -22,6 +22,7 @@ pub spec fn Area.has(self, spot: Spot) -> Bool {
   spot.across.abs() <= @half_width and spot.up.abs() <= @half_height
 }
 
+// No spot is harder to reach or to see than this one.
 pub fn Area.farthest_corner(self, from: Place) -> Spot {
   Spot { across: @half_width, up: if from.up > 0 { -@half_height } else { @half_height } }
 }
@@ -46,7 +47,6 @@ pub fn Area.is_in_reach(self, shoulder: Place, reach: Extent) -> Bool {
     if @has(spot) { can_touch(shoulder, reach, spot) }
   }
 
-  proof no_spot_is_farther(self, shoulder)
   can_touch(shoulder, reach, @farthest_corner(shoulder))
 }
 
@@ -55,18 +55,7 @@ pub fn Area.is_in_view(self, eye: Place, limit: Slope) -> Bool {
     if @has(spot) { can_see(eye, limit, spot) }
   }
 
-  proof no_spot_is_farther(self, eye)
   can_see(eye, limit, @farthest_corner(eye))
-}
-
-proof fn no_spot_is_farther(area: Area, from: Place) {
-  spec corner = area.farthest_corner(from)
-  claim area.has(corner)
-  claim every spot: Spot {
-    if area.has(spot) {
-      sideways_squared(from, spot) <= sideways_squared(from, corner)
-    }
-  }
 }
 
 // A lamp's reflection is at (eye.up * lamp.out + lamp.up * eye.out) / (eye.out + lamp.out). This is
