@@ -24,3 +24,16 @@ test "a light behind the screen is nowhere near glaring" {
   found = examine(Kiosk(plan, at(120, 0)), sam, :glare)
   expect found.spare is none and found.is_met()
 }
+
+test "a reflection can also miss below the screen" {
+  // Sam's mirror image sees the bottom edge at 110.94°, and the light's nearer end at 74.38°.
+  found = examine(Kiosk(simple, at(120, 60)), sam, :glare)
+  expect found.end == :bottom and found.spare is some(3654..=3657)
+}
+
+test "only the part of a light that's in front of the glass counts" {
+  // At 45°, the plane of the glass meets the ceiling 180 cm behind the pivot.
+  light = Light { ..simple.light, distance: -18500 }
+  (back, front) = Kiosk(simple, at(120, 45)).pose.lit_ends(light)
+  expect back.x.is_near(-18000.0, 0.001) and front.x == -16500.0
+}

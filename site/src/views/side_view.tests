@@ -1,4 +1,4 @@
-import test_tabs { css, open_blank_tab, open_tab }
+import test_tabs { BrowserTab, css, open_blank_tab, open_tab }
 import ../fixtures { at, fixed_at }
 import ../page_helpers { open_with }
 
@@ -73,4 +73,29 @@ test "a drag that's interrupted puts the light back" {
 
 test "a shelf that's in the way is marked" {
   expect open_with(fixed_at(at(89, 0))).count(css(".shelf.unmet")) == 1
+}
+
+test "the case, the arms and the reflected light all meet the glass" {
+  tab = open_with(fixed_at(at(120, 30)))
+  expect tab.count(css("[transform='translate(0 -120) rotate(-30)'] > .case")) == 1
+  expect tab.count(css(".person-0 .arm[points^='40,-100 '][points$=' -5,-128.7']")) == 1
+  expect tab.count(css(".person-1 .arm[points^='40,-140 '][points$=' -5,-128.7']")) == 1
+  expect tab.count(css(".reflected[points^='-5,-128.7 '][points$=' 5,-111.3']")) == 1
+
+  // Upright, it's the bottom edge that's farther from Tia's shoulder.
+  tab.type("Try a tilt", "0")
+  expect tab.count(css(".person-1 .arm[points$=' 0,-110']")) == 1
+}
+
+fn top_of_picture(tab: BrowserTab) -> F64 {
+  box = tab.attribute(css(".side-view"), "viewBox") else panic("there's no viewBox")
+  numbers = box.words().list().filter_map(it => it.to_float())
+  0.0 - numbers[1]
+}
+
+test "a close-up leaves out the ceiling, and keeps the tallest head" {
+  tab = open_tab("/")
+  expect top_of_picture(tab) > 270.0
+  tab.click("Close up")
+  expect 192.0 < top_of_picture(tab) < 220.0
 }
