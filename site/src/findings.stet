@@ -39,7 +39,15 @@ fn spare_reach(kiosk: Kiosk, traveler: Traveler) -> (Int?, End) {
 
 fn spare_angle(kiosk: Kiosk, traveler: Traveler) -> (Int?, End) {
   eye = kiosk.eye_place(traveler)
-  (kiosk.view_limit - angle(sideways_to_corner(kiosk, eye), F64(eye.out)), far_end(eye))
+
+  // From behind the glass, it's the nearest point that faces away the most.
+  (sideways, end) = if eye.out < 0 {
+    (F64(max(eye.up.abs() - kiosk.area.half_height, 0)), near_end(eye))
+  } else {
+    (sideways_to_corner(kiosk, eye), far_end(eye))
+  }
+
+  (kiosk.view_limit - angle(sideways, F64(eye.out)), end)
 }
 
 // The angle at the eye between the touch area and the light's image. It's negative if they overlap.
@@ -64,6 +72,10 @@ fn sideways_to_corner(kiosk: Kiosk, from: Place) -> F64 {
 
 fn far_end(from: Place) -> End {
   if from.up > 0 { :bottom } else { :top }
+}
+
+fn near_end(from: Place) -> End {
+  if from.up > 0 { :top } else { :bottom }
 }
 
 fn angle_to_image(eye: Place, place: Place) -> Int {

@@ -1,5 +1,7 @@
-import ./fixtures { at, sam, simple, tia }
-import ./plan { Light, Plan }
+import ./fixtures { at, likely_plan, sam, simple, tia, wide_plan }
+import ./plan { Light, Plan, Setting }
+import ./ray_tracer { trace_margin, undecided }
+import ./units { cm }
 
 test "reach and viewing angle are measured to the far corners" {
   kiosk = Kiosk(simple, at(120, 0))
@@ -11,6 +13,13 @@ test "reach and viewing angle are measured to the far corners" {
   // atan(hypot(20, 50) / 40) is 53.40°.
   expect examine(kiosk, tia, :sight) == Finding { need: :sight, spare: -840, end: :bottom }
   expect examine(kiosk, tia, :shelf).spare == 3000
+}
+
+test "from behind the glass, the viewing angle is still to the worst point" {
+  // The screen lies flat, 20 cm above Sam's eyes. The middle of its near edge is 30 cm ahead of
+  // them, so they're 90° + atan(20 / 30) from straight on, which is 123.69°.
+  found = examine(Kiosk(simple, at(140, 90)), sam, :sight)
+  expect found == Finding { need: :sight, spare: -7869, end: :bottom }
 }
 
 test "glare is measured from the screen's edge to the nearer end of the light's image" {
@@ -36,4 +45,59 @@ test "only the part of a light that's in front of the glass counts" {
   light = Light { ..simple.light, distance: -18500 }
   (back, front) = Kiosk(simple, at(120, 45)).pose.lit_ends(light)
   expect back.x.is_near(-18000.0, 0.001) and front.x == -16500.0
+}
+
+fn compare_with_tracer(plan: Plan, setting: Setting) {
+  kiosk = Kiosk(plan, setting)
+  for traveler in plan.travelers {
+    for need in Need.all {
+      traced = trace_margin(plan, setting, traveler, need)
+      if traced.slack == undecided { continue }
+      spare = examine(kiosk, traveler, need).spare
+      expect (spare is none) == (traced.spare is none)
+      expect F64(spare else 0).is_near(traced.spare else 0.0, traced.slack)
+      if traced.is_surely_met() { expect meets(kiosk, traveler, need) }
+      if traced.is_surely_missed() { expect not meets(kiosk, traveler, need) }
+    }
+  }
+}
+
+test "every margin is the size that the ray tracer finds" (seed: u64) {
+  for plan in [likely_plan(seed), wide_plan(seed)] {
+    for setting in plan.mount.settings() { compare_with_tracer(plan, setting) }
+  }
+}
+
+test "any plan that the page accepts has the ray tracer's margins" (plan: Plan, setting: Setting) {
+  compare_with_tracer(plan, setting)
+}
+
+test "a light that's level with the glass or the eyes has the ray tracer's margins" {
+  travelers = [190, 200, 230].map(it => Traveler { ..tia, eye_height: it * cm })
+  for distance in [-60, -20, 0, 20, 60] {
+    light = Light { distance: distance * cm, height: 200 * cm, width: 40 * cm }
+    for height in [185, 190, 200, 210, 220] {
+      for tilt in [-30, 0, 45, 90] {
+        compare_with_tracer(Plan { ..simple, light, travelers }, at(height, tilt))
+      }
+    }
+  }
+}
+
+// Otherwise the comparison could pass because everything failed there.
+test "the wide plans both meet and miss each need, at extreme tilts under a high light" {
+  var outcomes = Set<(Need, Bool, Bool)>()
+  for seed in 0..50 {
+    plan = wide_plan(u64(seed))
+    if plan.light.height <= 440 * cm { continue }
+    for setting in plan.mount.settings().filter(it => not -10 * degree <= it.tilt <= 60 * degree) {
+      for traveler in plan.travelers {
+        for need in Need.all {
+          _ = outcomes.add((need, setting.tilt < 0, meets(Kiosk(plan, setting), traveler, need)))
+        }
+      }
+    }
+  }
+
+  expect outcomes.size == Need.all.size * 4
 }

@@ -2,7 +2,7 @@
 import random
 import ./kiosk { Point }
 import ./plan { Light, Mount, Plan, Screen, Setting, Shelf, Traveler }
-import ./units { cm, degree }
+import ./units { Limits, cm, degree }
 
 pub fn at(centimeters: Int, degrees: Int) -> Setting {
   Setting { height: centimeters * cm, tilt: degrees * degree }
@@ -37,10 +37,10 @@ pub const simple = Plan {
 }
 
 // A plan like a real one. In a plan that's generated from its type, nearly every setting fails.
-pub fn likely_plan(seed: u64) -> Plan {
+pub fn likely_plan(seed: u64, most_travelers: Int = 3) -> Plan {
   var dice = random.new(seed)
   var travelers = List<Traveler>()
-  for number in 0..=dice.below(3) {
+  for number in 0..=dice.below(most_travelers) {
     travelers.push(Traveler {
       name: "Traveler {number}",
       posture: :standing,
@@ -65,6 +65,47 @@ pub fn likely_plan(seed: u64) -> Plan {
     view_limit: 35 * degree + dice.below(30 * degree),
     shoulder_drop: 15 * cm + dice.below(10 * cm),
     travelers,
+  }
+}
+
+// A plan from anywhere in the limits that the page accepts, and often from their ends.
+pub fn wide_plan(seed: u64) -> Plan {
+  var dice = random.new(seed)
+  Plan {
+    screen: Screen {
+      width: draw(edit dice, plan.side_limits),
+      height: draw(edit dice, plan.side_limits),
+    },
+    shelf: Shelf {
+      depth: draw(edit dice, plan.depth_limits),
+      height: draw(edit dice, plan.shelf_limits),
+    },
+    mount: Mount {
+      holes: List.filled_by(3, _ => draw(edit dice, plan.hole_limits)),
+      stops: List.filled_by(3, _ => draw(edit dice, plan.tilt_limits)),
+    },
+    light: Light {
+      distance: draw(edit dice, plan.light_distance_limits),
+      height: draw(edit dice, plan.light_height_limits),
+      width: draw(edit dice, plan.light_width_limits),
+    },
+    view_limit: draw(edit dice, plan.view_limits),
+    shoulder_drop: draw(edit dice, plan.drop_limits),
+    travelers: List.filled_by(1 + dice.below(plan.max_travelers), number => Traveler {
+      name: "Traveler {number}",
+      posture: if dice.below(2) == 0 { :standing } else { :seated },
+      eye_height: draw(edit dice, plan.eye_limits),
+      reach: draw(edit dice, plan.reach_limits),
+      gap: draw(edit dice, plan.gap_limits),
+    }),
+  }
+}
+
+fn draw(edit dice: random.Rng, limits: Limits) -> Int {
+  match dice.below(8) {
+    0 => limits.low
+    1 => limits.high
+    else => limits.low + dice.below(limits.high - limits.low)
   }
 }
 
