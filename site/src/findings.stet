@@ -11,11 +11,20 @@ pub type End = top | bottom
 // there's nothing to come near, as with a light behind the screen. `end` is where it's tightest.
 pub data Finding { key need: Need, spare: Int?, end: End }
 
-pub fn Finding.is_met(self) -> Bool { @spare is not some(..0) }
+pub fn Finding.is_met(self) -> Bool {
+  claim result == ((@spare else 0) >= 0)
+
+  @spare is not some(..0)
+}
 
 pub fn examine(kiosk: Kiosk, traveler: Traveler, need: Need) -> Finding {
   // Rounding never shows room to spare for a need that's missed, or the other way round.
   claim result.is_met() == meets(kiosk, traveler, need)
+
+  // Reach and viewing angle always have a margin, and the shelf's is its clearance.
+  claim result.need == need
+  claim if need is :reach | :sight { result.spare is not none }
+  claim if need == :shelf { result.spare == kiosk.shelf_clearance(traveler) }
 
   (measured, end) = match need {
     :reach => spare_reach(kiosk, traveler)

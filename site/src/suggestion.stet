@@ -1,7 +1,7 @@
 // Chooses among the settings that the mount offers.
 import ./findings { examine }
 import ./kiosk { Kiosk }
-import ./plan { Plan, Setting }
+import ./plan { Plan, Setting, Traveler }
 import ./verdict { Need, left_out }
 
 // The passing setting with the most to spare, or the closest one if none passes.
@@ -17,6 +17,13 @@ pub fn suggest(plan: Plan) -> Setting {
     if left_out(plan, other).is_empty() { left_out(plan, result).is_empty() }
   }
 
+  // No setting that leaves out as few people gives them more room, or misses by less.
+  claim every other in plan.mount.settings() {
+    if left_out(plan, other).size == left_out(plan, result).size {
+      tightest(plan, other) <= tightest(plan, result)
+    }
+  }
+
   settings = plan.mount.settings()
   var best = settings[0], best_rating = rate(plan, best)
   for i, setting in settings {
@@ -24,6 +31,12 @@ pub fn suggest(plan: Plan) -> Setting {
     invariant settings.has(best) and best_rating == rate(plan, best)
     invariant every other in settings[..i] { not rate(plan, other).beats(best_rating) }
     invariant every other in settings[..i] { best_rating.left_out <= left_out(plan, other).size }
+    invariant best_rating.tightest == tightest(plan, best)
+    invariant every other in settings[..i] {
+      if left_out(plan, other).size == best_rating.left_out {
+        tightest(plan, other) <= best_rating.tightest
+      }
+    }
 
     rating = rate(plan, setting)
     if rating.beats(best_rating) { (best, best_rating) = (setting, rating) }
@@ -42,18 +55,36 @@ fn Rating.beats(self, other: Rating) -> Bool {
 
 fn rate(plan: Plan, setting: Setting) -> Rating {
   claim result.left_out == left_out(plan, setting).size
+  claim result.tightest == tightest(plan, setting)
 
   Rating { left_out: left_out(plan, setting).size, tightest: tightest(plan, setting) }
 }
 
 fn tightest(plan: Plan, setting: Setting) -> Int {
-  kiosk = Kiosk(plan, setting)
-  var least = Int.max_value()
-  for traveler in plan.travelers {
-    for need in Need.all {
-      if examine(kiosk, traveler, need).spare is some(spare) { least = min(least, spare) }
+  // Nobody has less to spare than this, and somebody has just this much.
+  claim every traveler in plan.travelers {
+    every need: Need {
+      if examine(Kiosk(plan, setting), traveler, need).spare is some(spare) { result <= spare }
     }
   }
 
-  least
+  claim any traveler in plan.travelers {
+    any need: Need {
+      examine(Kiosk(plan, setting), traveler, need).spare == result
+    }
+  }
+
+  kiosk = Kiosk(plan, setting)
+  plan.travelers.map(it => tightest_for(kiosk, it)).min() else panic("a plan has a traveler")
+}
+
+fn tightest_for(kiosk: Kiosk, traveler: Traveler) -> Int {
+  claim every need: Need {
+    if examine(kiosk, traveler, need).spare is some(spare) { result <= spare }
+  }
+
+  claim any need: Need { examine(kiosk, traveler, need).spare == result }
+
+  spares = Need.all.filter_map(need => examine(kiosk, traveler, need).spare)
+  spares.min() else panic("reach always has a margin")
 }
