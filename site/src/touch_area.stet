@@ -1,5 +1,6 @@
 // The exact rules for reach, viewing angle and glare. They work in the screen's own frame, where
 // the touch area is a rectangle around the origin, however the screen is mounted.
+part proofs/glare
 
 // No two things in a plan are 100 meters apart.
 pub type Offset = Int where -1_000_000 <= it <= 1_000_000
@@ -70,8 +71,8 @@ pub spec fn Area.mirrors_point(
   eye: Place,
   a: Place,
   b: Place,
-  of_a: Extent,
-  of_b: Extent,
+  of_a: Size,
+  of_b: Size,
 ) -> Bool {
   lamp_up = of_a * a.up + of_b * b.up
   lamp_out = of_a * a.out + of_b * b.out
@@ -82,13 +83,36 @@ pub spec fn Area.mirrors_point(
 }
 
 // Whether the eye sees any of the light that runs from `a` to `b` reflected in the touch area.
-pub fn Area.mirrors(self, eye: Place, a: Place, b: Place) -> Bool {
-  claim result or every of_a: Extent {
-    every of_b: Extent { not @mirrors_point(eye, a, b, of_a, of_b) }
+pub spec fn Area.mirrors_any_point(self, eye: Place, a: Place, b: Place) -> Bool {
+  any of_a: Size {
+    any of_b: Size { @mirrors_point(eye, a, b, of_a, of_b) }
   }
+}
 
-  if eye.out <= 0 or (a.out <= 0 and b.out <= 0) { return false }
-  (top, bottom) = (@half_height, -@half_height)
-  if reflection_above(eye, a, top) > 0 and reflection_above(eye, b, top) > 0 { return false }
-  not (reflection_above(eye, a, bottom) < 0 and reflection_above(eye, b, bottom) < 0)
+// A light's reflection is on the touch area if one of its ends is, or if it runs over an edge.
+pub fn Area.mirrors(self, eye: Place, a: Place, b: Place) -> Bool {
+  // No glare is missed, and none is made up.
+  claim result == @mirrors_any_point(eye, a, b)
+
+  proof glare_is_real(self, eye, a, b)
+  proof glare_is_found(self, eye, a, b)
+  @mirrors_lamp(eye, a)
+    or @mirrors_lamp(eye, b)
+    or runs_over(eye, a, b, @half_height)
+    or runs_over(eye, a, b, -@half_height)
+}
+
+fn Area.mirrors_lamp(self, eye: Place, lamp: Place) -> Bool {
+  eye.out > 0
+    and lamp.out > 0
+    and reflection_above(eye, lamp, @half_height) <= 0
+    and reflection_above(eye, lamp, -@half_height) >= 0
+}
+
+// Whether a point between the light's ends is in front of the glass, and is reflected at `up`.
+fn runs_over(eye: Place, a: Place, b: Place, up: Offset) -> Bool {
+  (a_above, b_above) = (reflection_above(eye, a, up), reflection_above(eye, b, up))
+  eye.out > 0
+    and min(a_above, b_above) < 0 < max(a_above, b_above)
+    and b_above.abs() * a.out + a_above.abs() * b.out > 0
 }

@@ -29,3 +29,24 @@ test "a light glares if any of its reflection is on the touch area" {
   expect glares(-900, 900)
   expect not glares(-900, 900, out: -1500)
 }
+
+test "the part of a light that's behind the glass never glares" {
+  // The light passes through the plane of the glass at 200 up, and only rises from there.
+  (behind, ahead) = (Place { up: -200, out: -100 }, Place { up: 600, out: 100 })
+  eye = Place { up: 0, out: 500 }
+  expect not area.mirrors(eye, behind, ahead) and not area.mirrors(eye, ahead, behind)
+
+  // This one comes out through the middle of the touch area.
+  expect area.mirrors(eye, Place { up: -600, out: -100 }, ahead)
+}
+
+test "a light that only touches the edge of the glass doesn't glare" {
+  eye = Place { up: 300, out: 500 }
+  expect not area.mirrors(eye, Place { up: 100, out: 0 }, Place { up: 100, out: 400 })
+  expect area.mirrors(eye, Place { up: 99, out: 0 }, Place { up: 99, out: 400 })
+}
+
+test "there's no glare for an eye that isn't in front of the glass" {
+  eye = Place { up: 0, out: each(0, -500) }
+  expect not area.mirrors(eye, Place { up: -900, out: 1500 }, Place { up: 900, out: 1500 })
+}

@@ -1,7 +1,7 @@
 // Decides whether a setting passes, and who it leaves out.
 import ./kiosk { Kiosk }
 import ./plan { Plan, Setting, Traveler }
-import ./touch_area { Extent, Spot, can_see, can_touch }
+import ./touch_area { Spot, can_see, can_touch }
 
 pub table Need | label: Str {
   reach        | "Reach"
@@ -30,26 +30,13 @@ pub spec fn can_use(kiosk: Kiosk, traveler: Traveler) -> Bool {
     if kiosk.area.has(spot) { can_see(eye, kiosk.view_slope, spot) }
   }
 
-  has_glare = kiosk.area.mirrors(eye, kiosk.light.0, kiosk.light.1)
+  has_glare = kiosk.area.mirrors_any_point(eye, kiosk.light.0, kiosk.light.1)
   clears_shelf = if kiosk.shelf_clearance(traveler) is some(room) { room >= 0 }
   reaches_all and sees_all and not has_glare and clears_shelf
 }
 
 pub fn suits(kiosk: Kiosk, traveler: Traveler) -> Bool {
   claim result == can_use(kiosk, traveler)
-  claim if result {
-    every of_a: Extent {
-      every of_b: Extent {
-        not kiosk.area.mirrors_point(
-          kiosk.eye_place(traveler),
-          kiosk.light.0,
-          kiosk.light.1,
-          of_a,
-          of_b,
-        )
-      }
-    }
-  }
 
   meets(kiosk, traveler, :reach)
     and meets(kiosk, traveler, :sight)
