@@ -1,5 +1,6 @@
 // Puts the screen, the light and the travelers in the room, and turns them into the screen's frame.
 // This is where the trigonometry is, and each place is rounded to a tenth of a millimeter.
+import ./clearance { Position, Profile }
 import ./plan { Light, Plan, Setting, Shelf, Traveler }
 import ./touch_area { Area, Place, Slope, slope_scale }
 import ./units { degree }
@@ -12,6 +13,8 @@ pub fn Point.toward(self, other: Point, share: F64) -> Point {
 }
 
 pub fn Point.distance_to(self, other: Point) -> F64 { (other.x - @x).hypot(other.y - @y) }
+
+pub fn Point.rounded(self) -> Position { Position { x: nearest(@x), y: nearest(@y) } }
 
 pub fn radians(angle: Int) -> F64 { (F64(angle) / F64(degree)).to_radians() }
 
@@ -96,17 +99,20 @@ pub fn Kiosk.shoulder(self, traveler: Traveler) -> Point {
 pub fn Kiosk.eye_place(self, traveler: Traveler) -> Place { @pose.place(@eye(traveler)) }
 pub fn Kiosk.shoulder_place(self, traveler: Traveler) -> Place { @pose.place(@shoulder(traveler)) }
 
-// How far the screen could drop before the shelf is in its way, or in the way of a straight arm.
-// The eyes are above the shoulder, so they clear whatever it does. A shelf with no depth isn't
-// there.
-pub fn Kiosk.shelf_clearance(self, traveler: Traveler) -> Int? {
-  if @shelf.depth == 0 { return none }
-  shoulder = @shoulder(traveler)
-  nearest(min(clearance(@top(), @shelf, shoulder), clearance(@bottom(), @shelf, shoulder)))
+pub fn Kiosk.profile(self) -> Profile {
+  lip = Position { x: @shelf.depth, y: @shelf.height }
+  Profile { top: @top().rounded(), bottom: @bottom().rounded(), lip }
 }
 
-fn clearance(edge: Point, shelf: Shelf, shoulder: Point) -> F64 {
-  lip = Point { x: F64(shelf.depth), y: F64(shelf.height) }
-  rise = max(lip.y - shoulder.y, 0.0) / (shoulder.x - lip.x)
-  edge.y - (lip.y + rise * max(lip.x - edge.x, 0.0))
+// A shelf with no depth isn't there.
+pub fn Kiosk.shelf_clearance(self, traveler: Traveler) -> Int? {
+  claim (result is none) == (@shelf.depth == 0)
+  claim if result is some(room) {
+    every drop: Int {
+      @profile().clears_every_point(@shoulder(traveler).rounded(), drop) == (drop <= room)
+    }
+  }
+
+  if @shelf.depth == 0 { return none }
+  @profile().clearance(@shoulder(traveler).rounded())
 }

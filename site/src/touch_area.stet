@@ -84,6 +84,8 @@ pub spec fn Area.mirrors_point(
 
 // Whether the eye sees any of the light that runs from `a` to `b` reflected in the touch area.
 pub spec fn Area.mirrors_any_point(self, eye: Place, a: Place, b: Place) -> Bool {
+  opaque
+
   any of_a: Size {
     any of_b: Size { @mirrors_point(eye, a, b, of_a, of_b) }
   }

@@ -40,6 +40,23 @@ test "a shelf above the shoulder hides what's just behind it" {
   expect not unmet(plan, at(129, 0), tia).has(:shelf)
 }
 
+test "a tilt brings the bottom edge toward the lip, where the arm is lower" {
+  // That edge is 121.34 cm high and 15 cm past the lip, where Sam's arm has risen to 117.5 cm.
+  plan = Plan { ..simple, shelf: Shelf { depth: 20 * cm, height: 110 * cm } }
+  expect Kiosk(plan, at(130, 30)).shelf_clearance(sam) == 384
+
+  // Tilted the other way, it's 25 cm past, and the arm is at 122.5 cm.
+  expect Kiosk(plan, at(130, -30)).shelf_clearance(sam) == -116
+}
+
+test "an arm that gets to the bottom edge of a flat screen can still miss its top" {
+  // Sam's arm is at 115 cm by the bottom edge, and at 125 cm by the top.
+  plan = Plan { ..simple, shelf: Shelf { depth: 20 * cm, height: 110 * cm } }
+  expect Kiosk(plan, at(120, 90)).shelf_clearance(sam) == -5 * cm
+  expect unmet(plan, at(124, 90), sam).has(:shelf)
+  expect not unmet(plan, at(125, 90), sam).has(:shelf)
+}
+
 test "an arm that has to go almost straight up misses the screen by any distance" {
   plan = Plan { ..simple, shelf: Shelf { depth: 100 * cm, height: 150 * cm } }
   tucked_under = Traveler { ..sam, eye_height: 60 * cm, gap: 1 * cm }

@@ -1,0 +1,66 @@
+// The exact rule for the shelf. It works in the side view, where the shelf is level.
+import ./touch_area { Offset }
+
+part proofs/shelf
+
+// x is from the pivot toward the traveler, and y is up from the floor.
+pub data Position { x: Offset, y: Offset }
+
+// The screen's two edges, and the front edge of the shelf's top.
+pub data Profile { top: Position, bottom: Position, lip: Position }
+
+// Whether a point of the screen, which is a weighted mean of its edges, could be lowered by `drop`.
+// It has to stay above the shelf, and a straight line to it has to get over the lip.
+pub spec fn Profile.clears_point(
+  self,
+  from: Position,
+  drop: Int,
+  of_top: Size,
+  of_bottom: Size,
+) -> Bool {
+  total = of_top + of_bottom
+  x = of_top * @top.x + of_bottom * @bottom.x
+  y = of_top * (@top.y - drop) + of_bottom * (@bottom.y - drop)
+  is_behind_lip = x < total * @lip.x
+  is_steep_enough =
+    (y - total * from.y) * (from.x - @lip.x) >= (@lip.y - from.y) * (total * from.x - x)
+  y >= total * @lip.y and (is_steep_enough or not is_behind_lip)
+}
+
+pub spec fn Profile.clears_every_point(self, from: Position, drop: Int) -> Bool {
+  opaque
+
+  every of_top: Size {
+    every of_bottom: Size { @clears_point(from, drop, of_top, of_bottom) }
+  }
+}
+
+// How far the screen could drop before the shelf is in its way, or in the way of a straight arm.
+pub fn Profile.clearance(self, shoulder: Position) -> Int {
+  require shoulder.x > @lip.x
+
+  claim every drop: Int { @clears_every_point(shoulder, drop) == (drop <= result) }
+
+  prove every drop: Int {
+    @clears_every_point(shoulder, drop) == edges_clear(self, shoulder, drop)
+  } by {
+    edges_decide(self, shoulder, drop)
+  }
+
+  min(edge_clearance(@top, @lip, shoulder), edge_clearance(@bottom, @lip, shoulder))
+}
+
+fn edge_clearance(edge: Position, lip: Position, shoulder: Position) -> Int {
+  require shoulder.x > lip.x
+
+  climb = max(lip.y - shoulder.y, 0)
+  past_lip = max(lip.x - edge.x, 0)
+  edge.y - lip.y - (climb * past_lip).ceil_div(shoulder.x - lip.x)
+}
+
+// Only the arm is checked, but a shelf that it gets over can't hide any of the screen either.
+pub proof fn shelf_hides_nothing(profile: Profile, shoulder: Position, eye: Position) {
+  require eye.x == shoulder.x, eye.y >= shoulder.y
+
+  claim if profile.clears_every_point(shoulder, 0) { profile.clears_every_point(eye, 0) }
+}
