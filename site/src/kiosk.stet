@@ -66,6 +66,10 @@ pub fn Kiosk.new(plan: Plan, setting: Setting) -> Kiosk {
   claim plan.screen.width <= 2 * result.area.half_width <= plan.screen.width + 1
   claim plan.screen.height <= 2 * result.area.half_height <= plan.screen.height + 1
 
+  // The rules get the plan's own measurements.
+  claim result.shelf == plan.shelf
+  claim result.view_limit == plan.view_limit and result.shoulder_drop == plan.shoulder_drop
+
   pose = Pose(setting)
   (back, front) = pose.lit_ends(plan.light)
   Kiosk {

@@ -51,6 +51,10 @@ pub data Mount { holes: List<Height>, stops: List<Tilt> }
   where 1 <= holes.size <= max_stops and 1 <= stops.size <= max_stops
 
 pub fn Mount.offers(self, setting: Setting) -> Bool {
+  claim result == any height in @holes {
+    any tilt in @stops { setting == Setting { height, tilt } }
+  }
+
   @holes.has(setting.height) and @stops.has(setting.tilt)
 }
 

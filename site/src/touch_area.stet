@@ -33,12 +33,35 @@ pub fn sideways_squared(from: Place, spot: Spot) -> Int {
   spot.across * spot.across + (spot.up - from.up) * (spot.up - from.up)
 }
 
+pub spec fn distance_squared(from: Place, spot: Spot) -> Int {
+  spot.across * spot.across + (from.up - spot.up) * (from.up - spot.up) + from.out * from.out
+}
+
 pub fn can_touch(shoulder: Place, reach: Extent, spot: Spot) -> Bool {
+  claim result == (distance_squared(shoulder, spot) <= reach * reach)
+
   sideways_squared(shoulder, spot) + shoulder.out * shoulder.out <= reach * reach
 }
 
 // The sight lines that are within the limit form a cone, which meets the glass in a circle.
 pub fn can_see(eye: Place, limit: Slope, spot: Spot) -> Bool {
+  spec off_axis_squared = distance_squared(eye, spot) - eye.out * eye.out
+
+  // The angle's tangent is never over the limit.
+  claim if result {
+    eye.out > 0
+      and off_axis_squared * slope_scale * slope_scale <= (eye.out * limit) * (eye.out * limit)
+  }
+
+  // All that's lost is from rounding the circle down to a whole radius.
+  claim every whole: Size {
+    if eye.out > 0
+        and whole * slope_scale <= eye.out * limit
+        and off_axis_squared <= whole * whole {
+      result
+    }
+  }
+
   radius = eye.out * limit / slope_scale
   eye.out > 0 and sideways_squared(eye, spot) <= radius * radius
 }
