@@ -1,7 +1,8 @@
 import test_tabs { css, open_blank_tab, open_tab }
-import ./fixtures { sam, simple }
+import ./fixtures { sam, simple, tia }
 import ./page_helpers { enter, open_with, saved_plan }
 import ./plan { Light, Mount, Plan, Screen, Shelf, Traveler }
+import ./units { cm }
 
 with test_tabs
 
@@ -47,6 +48,31 @@ test "a saved plan that can't be read is reported" {
   tab.store(:local, "plan", "[1, 2")
   tab.visit("/")
   expect tab.is_visible("The plan saved in this browser couldn't be read, so this is an example.")
+}
+
+test "the twelfth traveler counts in every part of the page" {
+  set_time_limit(120s)
+  others = List.filled_by(11, i => Traveler { ..tia, name: "Tia {i}" })
+  tab = open_with(Plan {
+    ..simple,
+    shelf: Shelf { depth: 20 * cm, height: 116 * cm },
+    mount: Mount { holes: [140 * cm, 145 * cm], stops: [0] },
+    travelers: others + [sam],
+  })
+
+  // The others would pick 145 cm. Sam's arm is at 132 cm when it gets to the screen.
+  troubles: List<Text> = [
+    "Sam can't reach the top corners: 7.1 cm short.",
+    "The shelf is in Sam's way: 2.0 cm too low.",
+  ]
+
+  expect tab.texts(css(".answer p"))
+    == ["The closest is 140 cm high, tilted 0°. It leaves out Sam."]
+  expect tab.texts(css(".answer li")) == troubles and tab.texts(css(".troubles li")) == troubles
+  expect tab.texts(css(".badge")) == ["Leaves out Sam"]
+  expect tab.texts(css(".margin.unmet")) == ["7.1 cm short", "2.0 cm too low"]
+  expect tab.is_visible("Sam is left out") and tab.count(css(".figure")) == 12
+  expect tab.count(css(".shelf.unmet")) == 1 and tab.count(css(".dot.passes")) == 0
 }
 
 test "the largest plan is drawn, and fits a phone" {

@@ -1,8 +1,10 @@
 import ./edges { Cause, Facing }
 import ./examples { Example }
 import ./findings { examine }
-import ./fixtures { encloses, likely_plan, sam, simple, tia }
+import ./fixtures { encloses, likely_plan, sam, simple, tia, wide_plan }
 import ./kiosk { Point }
+import ./plan { max_travelers }
+import ./ray_tracer { trace_margin }
 import ./suggestion { suggest }
 
 fn surveyed(plan: Plan) -> Survey { Survey(plan, suggest(plan)) }
@@ -10,7 +12,19 @@ fn surveyed(plan: Plan) -> Survey { Survey(plan, suggest(plan)) }
 fn point(setting: Setting) -> Point { Point { x: F64(setting.tilt), y: F64(setting.height) } }
 
 fn covers(region: Region, setting: Setting) -> Bool {
-  region.patches.any(it => it.has(setting) or encloses(it.map(point), point(setting)))
+  region.patches.any(it => is_on_side(it, setting) or encloses(it.map(point), point(setting)))
+}
+
+// A setting at the end of its limits is on the map's border, and so on the side of a patch.
+fn is_on_side(patch: [Setting], setting: Setting) -> Bool {
+  for i, from in patch {
+    to = patch[(i + 1) % patch.size]
+    (x1, y1) = (from.tilt - setting.tilt, from.height - setting.height)
+    (x2, y2) = (to.tilt - setting.tilt, to.height - setting.height)
+    if x1 * y2 == x2 * y1 and x1 * x2 + y1 * y2 <= 0 { return true }
+  }
+
+  false
 }
 
 test "the hall's shading has four edges, each with its own cause" {
@@ -57,6 +71,46 @@ test "the shading and the zones agree with the verdict, and each edge is where i
       expect spares.any(spare => spare is some(0..=10))
     }
   }
+}
+
+fn compare_with_tracer(plan: Plan) {
+  survey = surveyed(plan)
+  shaded_for = plan.travelers.filter(it => not survey.without.has(it))
+  if not survey.without.is_empty() { expect survey.without == left_out(plan, suggest(plan)) }
+  for setting in plan.mount.settings() {
+    for zone in survey.zones {
+      margins = plan.travelers.map(it => trace_margin(plan, setting, it, zone.need))
+      if margins.any(it => it.is_surely_missed()) { expect covers(zone.region, setting) }
+      if margins.all(it => it.is_surely_met()) { expect not covers(zone.region, setting) }
+    }
+
+    if shaded_for.is_empty() { continue }
+    margins = shaded_for.flat_map(it => Need.all.map(need => trace_margin(plan, setting, it, need)))
+    if margins.any(it => it.is_surely_missed()) { expect not covers(survey.shaded, setting) }
+    if margins.all(it => it.is_surely_met()) { expect covers(survey.shaded, setting) }
+  }
+
+  // Wherever the shading ends, the edge that's drawn there names something that goes wrong past it.
+  for segment in survey.shaded.outline {
+    (inside, outside) = (segment.from.inside, segment.from.outside)
+    drawn = survey.edges.filter(edge => edge.strokes.any(stroke => stroke.0 == inside))
+    expect drawn.any(edge => begins_between(plan, edge.cause, inside, outside))
+  }
+}
+
+fn begins_between(plan: Plan, cause: Cause, inside: Setting, outside: Setting) -> Bool {
+  plan.travelers.any(it => {
+    it.name == cause.name
+      and not trace_margin(plan, inside, it, cause.need).is_surely_missed()
+      and not trace_margin(plan, outside, it, cause.need).is_surely_met()
+  })
+}
+
+test "the map agrees with the ray tracer, for a crowd and at the limits" {
+  set_time_limit(120s)
+  seed = u64(each(0..40))
+  compare_with_tracer(likely_plan(seed, most_travelers: max_travelers))
+  compare_with_tracer(wide_plan(seed))
 }
 
 test "any plan that the page accepts has its mount on the map" (plan: Plan) {
