@@ -11,8 +11,16 @@ pub table Build   | title: Str        | posture: Posture | eye_height: Int | rea
   child           | "Child"           | :standing        | 122             | 56         | 12
 }
 
+pub spec fn have_distinct_names(travelers: [Traveler]) -> Bool {
+  every i, one in travelers {
+    every j, other in travelers { i == j or one.name != other.name }
+  }
+}
+
 pub fn add_traveler(edit plan: Plan, build: Build) {
   require plan.travelers.size < max_travelers
+
+  claim if have_distinct_names(old plan.travelers) { have_distinct_names(plan.travelers) }
 
   traveler = Traveler {
     name: unused_name(build.title, plan.travelers),
@@ -27,10 +35,29 @@ pub fn add_traveler(edit plan: Plan, build: Build) {
 
 // A blank name is ignored.
 pub fn rename_traveler(edit plan: Plan, index: Int, typed: Str) {
+  claim if have_distinct_names(old plan.travelers) { have_distinct_names(plan.travelers) }
+
   if typed.is_blank() { return }
   var others = copy plan.travelers
   _ = others.remove(index)
   plan.travelers[index].name = unused_name(typed.trim(), others)
+}
+
+// A link can be written by hand, so its names may be blank or shared.
+pub fn named_apart(travelers: [Traveler]) -> List<Traveler> {
+  claim have_distinct_names(result)
+
+  // Nobody is dropped, and nothing changes but names.
+  claim result.size == travelers.size
+    and every i, it in travelers { result[i] == Traveler { ..it, name: result[i].name } }
+
+  var named = List<Traveler>()
+  for traveler in travelers {
+    wanted = if traveler.name.is_blank() { "Traveler" } else { traveler.name.trim() }
+    named.push(Traveler { ..traveler, name: unused_name(wanted, named) })
+  }
+
+  named
 }
 
 fn unused_name(wanted: Str, others: [Traveler]) -> Text {

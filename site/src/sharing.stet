@@ -4,6 +4,7 @@ import json
 import router
 import widgets/toasts
 import ./plan { Plan }
+import ./roster { named_apart }
 import ./state
 
 pub action copy_link() {
@@ -22,7 +23,7 @@ task open_link {
 
   text = copy (router.fragment().strip_prefix("plan=") else return)
   if json.try_decode<Plan>(text) is some(shared) {
-    state.open(shared)
+    state.open(Plan { ..shared, travelers: named_apart(shared.travelers) })
     toasts.show("Opened the link's plan. Undo brings back the one before.")
   } else {
     toasts.show("That link is damaged, so the plan hasn't changed.", kind: :error)

@@ -1,5 +1,5 @@
-import test_tabs { open_tab }
-import ./fixtures { sam, simple }
+import test_tabs { css, open_tab }
+import ./fixtures { at, fixed_at, sam, simple, tia }
 import ./page_helpers { enter, open_with, saved_plan }
 import ./plan { Traveler }
 
@@ -25,4 +25,12 @@ test "a link that's cut short or out of range changes nothing" {
   tab.visit("/#plan={each(Text(whole.first_bytes(90)), whole.replace("4500", "9000"))}")
   expect tab.is_visible("That link is damaged, so the plan hasn't changed.")
   expect saved_plan(tab) == simple
+}
+
+test "a link with a shared or blank name still says just who is left out" {
+  travelers: List<Traveler> = [Traveler { ..tia, name: "Sam " }, sam, Traveler { ..sam, name: "" }]
+  tab = open_with(simple)
+  tab.visit("/#plan={json.encode(Plan { ..fixed_at(at(140, 0)), travelers })}")
+  expect tab.texts(css(".answer strong")) == ["It leaves out Sam 2 and Traveler."]
+  expect saved_plan(tab).travelers.map(it => it.name) == ["Sam", "Sam 2", "Traveler"]
 }
