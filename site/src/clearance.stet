@@ -3,8 +3,8 @@ import ./touch_area { Offset }
 
 part proofs/shelf
 
-// x is from the pivot toward the traveler, and y is up from the floor.
-pub data Position { x: Offset, y: Offset }
+// `ahead` is from the pivot toward the traveler, and `height` is from the floor.
+pub data Position { ahead: Offset, height: Offset }
 
 // The screen's two edges, and the front edge of the shelf's top.
 pub data Profile { top: Position, bottom: Position, lip: Position }
@@ -19,12 +19,12 @@ pub spec fn Profile.clears_point(
   of_bottom: Size,
 ) -> Bool {
   total = of_top + of_bottom
-  x = of_top * @top.x + of_bottom * @bottom.x
-  y = of_top * (@top.y - drop) + of_bottom * (@bottom.y - drop)
-  is_behind_lip = x < total * @lip.x
-  is_steep_enough =
-    (y - total * from.y) * (from.x - @lip.x) >= (@lip.y - from.y) * (total * from.x - x)
-  y >= total * @lip.y and (is_steep_enough or not is_behind_lip)
+  x = of_top * @top.ahead + of_bottom * @bottom.ahead
+  y = of_top * (@top.height - drop) + of_bottom * (@bottom.height - drop)
+  is_behind_lip = x < total * @lip.ahead
+  is_steep_enough = (y - total * from.height) * (from.ahead - @lip.ahead)
+    >= (@lip.height - from.height) * (total * from.ahead - x)
+  y >= total * @lip.height and (is_steep_enough or not is_behind_lip)
 }
 
 pub spec fn Profile.clears_every_point(self, from: Position, drop: Int) -> Bool {
@@ -37,7 +37,7 @@ pub spec fn Profile.clears_every_point(self, from: Position, drop: Int) -> Bool 
 
 // How far the screen could drop before the shelf is in its way, or in the way of a straight arm.
 pub fn Profile.clearance(self, shoulder: Position) -> Int {
-  require shoulder.x > @lip.x
+  require shoulder.ahead > @lip.ahead
 
   claim every drop: Int { @clears_every_point(shoulder, drop) == (drop <= result) }
 
@@ -51,16 +51,16 @@ pub fn Profile.clearance(self, shoulder: Position) -> Int {
 }
 
 fn edge_clearance(edge: Position, lip: Position, shoulder: Position) -> Int {
-  require shoulder.x > lip.x
+  require shoulder.ahead > lip.ahead
 
-  climb = max(lip.y - shoulder.y, 0)
-  past_lip = max(lip.x - edge.x, 0)
-  edge.y - lip.y - (climb * past_lip).ceil_div(shoulder.x - lip.x)
+  climb = max(lip.height - shoulder.height, 0)
+  past_lip = max(lip.ahead - edge.ahead, 0)
+  edge.height - lip.height - (climb * past_lip).ceil_div(shoulder.ahead - lip.ahead)
 }
 
 // Only the arm is checked, but a shelf that it gets over can't hide any of the screen either.
 pub proof fn shelf_hides_nothing(profile: Profile, shoulder: Position, eye: Position) {
-  require eye.x == shoulder.x, eye.y >= shoulder.y
+  require eye.ahead == shoulder.ahead, eye.height >= shoulder.height
 
   claim if profile.clears_every_point(shoulder, 0) { profile.clears_every_point(eye, 0) }
 }

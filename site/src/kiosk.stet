@@ -1,7 +1,7 @@
 // Puts the screen, the light and the travelers in the room, and turns them into the screen's frame.
 // This is where the trigonometry is, and each place is rounded to a tenth of a millimeter.
 import ./clearance { Position, Profile }
-import ./plan { Light, Plan, Setting, Shelf, Traveler }
+import ./plan { Drop, Light, Plan, Setting, Shelf, Traveler, ViewLimit }
 import ./touch_area { Area, Place, Slope, slope_scale }
 import ./units { degree }
 
@@ -14,7 +14,7 @@ pub fn Point.toward(self, other: Point, share: F64) -> Point {
 
 pub fn Point.distance_to(self, other: Point) -> F64 { (other.x - @x).hypot(other.y - @y) }
 
-pub fn Point.rounded(self) -> Position { Position { x: nearest(@x), y: nearest(@y) } }
+fn Point.rounded(self) -> Position { Position { ahead: nearest(@x), height: nearest(@y) } }
 
 pub fn radians(angle: Int) -> F64 { (F64(angle) / F64(degree)).to_radians() }
 
@@ -55,10 +55,11 @@ pub data Kiosk {
   pose: Pose,
   area: Area,
   shelf: Shelf,
+  profile: Profile,
   light: (Place, Place),
-  view_limit: Int,
+  view_limit: ViewLimit,
   view_slope: Slope,
-  shoulder_drop: Int,
+  shoulder_drop: Drop,
 }
 
 pub fn Kiosk.new(plan: Plan, setting: Setting) -> Kiosk {
@@ -68,17 +69,23 @@ pub fn Kiosk.new(plan: Plan, setting: Setting) -> Kiosk {
 
   // The rules get the plan's own measurements.
   claim result.shelf == plan.shelf
+  claim result.profile.lip.ahead == plan.shelf.depth
+    and result.profile.lip.height == plan.shelf.height
   claim result.view_limit == plan.view_limit and result.shoulder_drop == plan.shoulder_drop
 
   pose = Pose(setting)
   (back, front) = pose.lit_ends(plan.light)
+  half_height = plan.screen.height.ceil_div(2)
+  top = pose.on_glass(F64(half_height)).rounded()
   Kiosk {
     pose,
-    area: Area {
-      half_width: plan.screen.width.ceil_div(2),
-      half_height: plan.screen.height.ceil_div(2),
-    },
+    area: Area { half_width: plan.screen.width.ceil_div(2), half_height },
     shelf: plan.shelf,
+    profile: Profile {
+      top,
+      bottom: Position { ahead: -top.ahead, height: 2 * setting.height - top.height },
+      lip: Position { ahead: plan.shelf.depth, height: plan.shelf.height },
+    },
     light: (pose.place(back), pose.place(front)),
     view_limit: plan.view_limit,
     view_slope: nearest(radians(plan.view_limit).tan() * F64(slope_scale)),
@@ -103,9 +110,14 @@ pub fn Kiosk.shoulder(self, traveler: Traveler) -> Point {
 pub fn Kiosk.eye_place(self, traveler: Traveler) -> Place { @pose.place(@eye(traveler)) }
 pub fn Kiosk.shoulder_place(self, traveler: Traveler) -> Place { @pose.place(@shoulder(traveler)) }
 
-pub fn Kiosk.profile(self) -> Profile {
-  lip = Position { x: @shelf.depth, y: @shelf.height }
-  Profile { top: @top().rounded(), bottom: @bottom().rounded(), lip }
+// The shoulder again, worked out in whole numbers, since rounding is slow in a browser.
+pub fn Kiosk.shoulder_position(self, traveler: Traveler) -> Position {
+  claim result.ahead > @profile.lip.ahead
+
+  Position {
+    ahead: max(@profile.lip.ahead, @profile.bottom.ahead.abs()) + traveler.gap,
+    height: traveler.eye_height - @shoulder_drop,
+  }
 }
 
 // A shelf with no depth isn't there.
@@ -113,10 +125,10 @@ pub fn Kiosk.shelf_clearance(self, traveler: Traveler) -> Int? {
   claim (result is none) == (@shelf.depth == 0)
   claim if result is some(room) {
     every drop: Int {
-      @profile().clears_every_point(@shoulder(traveler).rounded(), drop) == (drop <= room)
+      @profile.clears_every_point(@shoulder_position(traveler), drop) == (drop <= room)
     }
   }
 
   if @shelf.depth == 0 { return none }
-  @profile().clearance(@shoulder(traveler).rounded())
+  @profile.clearance(@shoulder_position(traveler))
 }

@@ -85,6 +85,17 @@ fn tightest_for(kiosk: Kiosk, traveler: Traveler) -> Int {
 
   claim any need: Need { examine(kiosk, traveler, need).spare == result }
 
-  spares = Need.all.filter_map(need => examine(kiosk, traveler, need).spare)
-  spares.min() else panic("reach always has a margin")
+  var least: Int? = none
+  for i, need in Need.all {
+    invariant every tried in Need.all[..i] {
+      if examine(kiosk, traveler, tried).spare is some(spare) { least is some(it) and it <= spare }
+    }
+
+    invariant least is none or any tried: Need { examine(kiosk, traveler, tried).spare == least }
+
+    spare = examine(kiosk, traveler, need).spare else continue
+    least = min(least else spare, spare)
+  }
+
+  least else panic("reach always has a margin")
 }

@@ -121,10 +121,15 @@ pub fn Area.mirrors(self, eye: Place, a: Place, b: Place) -> Bool {
 
   proof glare_is_real(self, eye, a, b)
   proof glare_is_found(self, eye, a, b)
+
+  // Most lights are reflected wholly past one edge, which is quick to see.
+  (top, bottom) = (@half_height, -@half_height)
+  if reflection_above(eye, a, top) > 0 and reflection_above(eye, b, top) > 0 { return false }
+  if reflection_above(eye, a, bottom) < 0 and reflection_above(eye, b, bottom) < 0 { return false }
   @mirrors_lamp(eye, a)
     or @mirrors_lamp(eye, b)
-    or runs_over(eye, a, b, @half_height)
-    or runs_over(eye, a, b, -@half_height)
+    or runs_over(eye, a, b, top)
+    or runs_over(eye, a, b, bottom)
 }
 
 fn Area.mirrors_lamp(self, eye: Place, lamp: Place) -> Bool {

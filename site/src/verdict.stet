@@ -30,7 +30,7 @@ pub spec fn holds_everywhere(kiosk: Kiosk, traveler: Traveler, need: Need) -> Bo
     }
     :glare => not area.mirrors_any_point(kiosk.eye_place(traveler), kiosk.light.0, kiosk.light.1)
     :shelf => kiosk.shelf.depth == 0
-      or kiosk.profile().clears_every_point(kiosk.shoulder(traveler).rounded(), 0)
+      or kiosk.profile.clears_every_point(kiosk.shoulder_position(traveler), 0)
   }
 }
 
@@ -44,8 +44,6 @@ pub spec fn can_use(kiosk: Kiosk, traveler: Traveler) -> Bool {
 }
 
 pub fn meets(kiosk: Kiosk, traveler: Traveler, need: Need) -> Bool {
-  claim result == holds_everywhere(kiosk, traveler, need)
-
   match need {
     :reach => kiosk.area.is_in_reach(kiosk.shoulder_place(traveler), traveler.reach)
     :sight => kiosk.area.is_in_view(kiosk.eye_place(traveler), kiosk.view_slope)
@@ -55,12 +53,21 @@ pub fn meets(kiosk: Kiosk, traveler: Traveler, need: Need) -> Bool {
 }
 
 pub fn suits(kiosk: Kiosk, traveler: Traveler) -> Bool {
-  claim result == can_use(kiosk, traveler)
-
   meets(kiosk, traveler, :reach)
     and meets(kiosk, traveler, :sight)
     and meets(kiosk, traveler, :glare)
     and meets(kiosk, traveler, :shelf)
+}
+
+// These aren't claims of the two functions, where they would swamp the proof about `filter` below.
+pub proof fn verdict_is_exact(kiosk: Kiosk, traveler: Traveler) {
+  claim every need: Need {
+    if meets(kiosk, traveler, need) returns is_met {
+      is_met == holds_everywhere(kiosk, traveler, need)
+    }
+  }
+
+  claim if suits(kiosk, traveler) returns is_suited { is_suited == can_use(kiosk, traveler) }
 }
 
 // A setting passes if this is empty.
@@ -69,23 +76,11 @@ pub fn left_out(plan: Plan, setting: Setting) -> List<Traveler> {
   claim result.is_empty() == every it in plan.travelers { can_use(Kiosk(plan, setting), it) }
 
   kiosk = Kiosk(plan, setting)
-  found = unsuited(kiosk, plan.travelers)
-  prove every it in plan.travelers { suits(kiosk, it) == can_use(kiosk, it) }
-  found
-}
-
-fn unsuited(kiosk: Kiosk, travelers: [Traveler]) -> List<Traveler> {
-  claim result == travelers.filter(traveler => not suits(kiosk, traveler))
-  claim every it in travelers { suits(kiosk, it) returns _ }
-  claim result.is_empty() == every it in travelers { suits(kiosk, it) }
-
-  var found = List<Traveler>()
-  for i, traveler in travelers {
-    invariant found == travelers[..i].filter(it => not suits(kiosk, it))
-    invariant every it in travelers[..i] { suits(kiosk, it) returns _ }
-    invariant found.is_empty() == every it in travelers[..i] { suits(kiosk, it) }
-
-    if not suits(kiosk, traveler) { found.push(traveler) }
+  found = plan.travelers.filter(traveler => not suits(kiosk, traveler))
+  prove found.is_empty() == every it in plan.travelers { suits(kiosk, it) }
+  prove every it in plan.travelers { suits(kiosk, it) returns _ }
+  prove every it in plan.travelers { suits(kiosk, it) == can_use(kiosk, it) } by {
+    verdict_is_exact(kiosk, it)
   }
 
   found
@@ -94,5 +89,14 @@ fn unsuited(kiosk: Kiosk, travelers: [Traveler]) -> List<Traveler> {
 pub fn passes(plan: Plan, setting: Setting) -> Bool {
   claim result == every it in plan.travelers { can_use(Kiosk(plan, setting), it) }
 
-  left_out(plan, setting).is_empty()
+  kiosk = Kiosk(plan, setting)
+  for i, traveler in plan.travelers {
+    invariant every it in plan.travelers[..i] { suits(kiosk, it) returns _ and suits(kiosk, it) }
+
+    proof verdict_is_exact(kiosk, traveler)
+    if not suits(kiosk, traveler) { return false }
+  }
+
+  prove every it in plan.travelers { can_use(kiosk, it) } by { verdict_is_exact(kiosk, it) }
+  true
 }

@@ -2,14 +2,14 @@
 part of clearance
 
 spec fn edges_clear(profile: Profile, from: Position, drop: Int) -> Bool {
-  require from.x > profile.lip.x
+  require from.ahead > profile.lip.ahead
 
   drop <= edge_clearance(profile.top, profile.lip, from)
     and drop <= edge_clearance(profile.bottom, profile.lip, from)
 }
 
 proof fn edges_decide(profile: Profile, from: Position, drop: Int) {
-  require from.x > profile.lip.x
+  require from.ahead > profile.lip.ahead
   claim profile.clears_every_point(from, drop) == edges_clear(profile, from, drop)
 
   lip = profile.lip
@@ -29,17 +29,19 @@ proof fn edges_decide(profile: Profile, from: Position, drop: Int) {
 
 // What's clear is above two straight lines, so it has every point between any two of its points.
 spec fn is_in_wedge(edge: Position, lip: Position, from: Position, drop: Int) -> Bool {
-  height = edge.y - drop - lip.y
-  height >= 0 and height * (from.x - lip.x) >= max(lip.y - from.y, 0) * (lip.x - edge.x)
+  height = edge.height - drop - lip.height
+  height >= 0
+    and height * (from.ahead - lip.ahead)
+      >= max(lip.height - from.height, 0) * (lip.ahead - edge.ahead)
 }
 
 proof fn edge_is_exact(edge: Position, lip: Position, from: Position, drop: Int) {
-  require from.x > lip.x
+  require from.ahead > lip.ahead
   claim is_in_wedge(edge, lip, from, drop) == (drop <= edge_clearance(edge, lip, from))
 }
 
 proof fn between_edges(profile: Profile, from: Position, drop: Int, of_top: Size, of_bottom: Size) {
-  require from.x > profile.lip.x
+  require from.ahead > profile.lip.ahead
   require is_in_wedge(profile.top, profile.lip, from, drop)
   require is_in_wedge(profile.bottom, profile.lip, from, drop)
   claim profile.clears_point(from, drop, of_top, of_bottom)
