@@ -20,6 +20,17 @@ test "from behind the glass, the viewing angle is still to the worst point" {
   // them, so they're 90° + atan(20 / 30) from straight on, which is 123.69°.
   found = examine(Kiosk(simple, at(140, 90)), sam, :sight)
   expect found == Finding { need: :sight, spare: -7869, end: :bottom }
+
+  // A low screen that leans forward turns its back on Tia, and its top is nearest.
+  over = examine(Kiosk(simple, at(50, -30)), tia, :sight)
+  expect over.end == :top and over.spare is some(..-4500)
+}
+
+test "the end that's blamed changes as the screen's center passes the shoulder or the eyes" {
+  for (need, level) in [(Need.reach, 100 * cm), (Need.sight, 120 * cm)] {
+    expect examine(Kiosk(simple, Setting { height: level + 1, tilt: 0 }), sam, need).end == :top
+    expect examine(Kiosk(simple, Setting { height: level - 1, tilt: 0 }), sam, need).end == :bottom
+  }
 }
 
 test "glare is measured from the screen's edge to the nearer end of the light's image" {

@@ -67,3 +67,15 @@ test "a trial lasts through an edit, unless that takes it off the map" {
   enter(tab, "Hole heights (cm)", "105")
   expect shown(tab) == "105 cm, 20° tilt"
 }
+
+test "picking the suggestion, or opening an example, ends a trial" {
+  tab = open_tab("/")
+  tab.type("Try a tilt", "31")
+  tab.type("Try a tilt", "40")
+  enter(tab, "Hole heights (cm)", "110")
+  expect shown(tab) == "110 cm, 20° tilt"
+  tab.type("Try a tilt", "31")
+  tab.click("Examples")
+  tab.click("Check-in hall")
+  expect shown(tab) == "105 cm, 20° tilt"
+}

@@ -1,8 +1,8 @@
-import ./fixtures { encloses, likely_plan }
+import ./fixtures { at, encloses, likely_plan, simple, wide_plan }
 import ./plan { Plan, Setting }
 
 test "the drawing agrees with the verdict, except within rounding of a limit" (seed: u64) {
-  plan = likely_plan(seed)
+  plan = each(likely_plan(seed), wide_plan(seed))
   for setting in plan.mount.settings() {
     kiosk = Kiosk(plan, setting)
     for traveler in plan.travelers {
@@ -16,6 +16,11 @@ test "the drawing agrees with the verdict, except within rounding of a limit" (s
       if glare_ray(kiosk, plan.light, traveler) is some(ray) {
         expect ray[0].x.is_near(F64(plan.light.distance), F64(plan.light.width) / 2.0)
         expect ray[0].y.is_near(F64(plan.light.height), 0.01)
+
+        // It leaves the glass at the angle that it came in at.
+        up = kiosk.pose.up(ray[1])
+        expect up.abs() <= F64(kiosk.area.half_height)
+        expect bounce(kiosk.pose, ray[0], up).is_near(-bounce(kiosk.pose, ray[2], up), 1e-6)
       }
     }
   }
@@ -27,6 +32,12 @@ fn arc_covers_screen(kiosk: Kiosk, traveler: Traveler) -> Bool {
   from = kiosk.shoulder(traveler)
   radius = arc_radius(kiosk, traveler)
   [kiosk.top(), kiosk.bottom()].all(edge => (edge.x - from.x).hypot(edge.y - from.y) <= radius)
+}
+
+test "a light behind the screen casts nothing on it" {
+  behind = Light { ..simple.light, distance: -100 * cm }
+  kiosk = Kiosk(Plan { ..simple, light: behind }, at(120, 0))
+  expect incoming_light(kiosk, behind).is_empty() and reflected_light(kiosk, behind).is_empty()
 }
 
 test "any plan that the page accepts can be drawn" (plan: Plan, setting: Setting) {

@@ -116,4 +116,7 @@ test "the map agrees with the ray tracer, for a crowd and at the limits" {
 test "any plan that the page accepts has its mount on the map" (plan: Plan) {
   bounds = Bounds.of(plan)
   expect plan.mount.settings().all(setting => bounds.has(setting))
+  grid = grid_for(plan, bounds)
+  expect plan.mount.holes.all(hole => grid.heights.has(hole))
+  expect plan.mount.stops.all(stop => grid.tilts.has(stop))
 }

@@ -14,6 +14,12 @@ test "the answer gives the best setting, and counts those that pass" {
 
   expect tab.texts(css(".answer h2")) == ["Mount it 120 cm high, tilted 17°"]
   expect tab.has_text(css(".answer p"), " at 2 of the mount's 3 settings.")
+  expect tab.has_text(css(".answer p"), "This one has the most room to spare.")
+}
+
+test "the only setting that passes isn't said to have the most room" {
+  tab = open_with(Plan { ..simple, mount: Mount { holes: [120 * cm], stops: [0, 17 * degree] } })
+  expect tab.texts(css(".answer p"))[0].ends_with(" at 1 of the mount's 2 settings.")
 }
 
 test "if none passes, it names who is left out of the closest, and why" {

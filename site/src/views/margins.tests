@@ -1,6 +1,6 @@
 import test_tabs { css }
 import ../fixtures { at, fixed_at }
-import ../page_helpers { open_with }
+import ../page_helpers { enter, open_with }
 
 with test_tabs
 
@@ -20,6 +20,18 @@ test "the table gives each traveler's margins, rounded against the setting" {
   tab.click("in")
   expect tab.texts(css(".margin"))[..4]
     == ["2.4 in to spare", "15.7° to spare", "34.3° clear", "11.8 in clear"]
+}
+
+test "glare is given as an angle, or as none if the light is behind the screen" {
+  // Sam's mirror image sees the top edge at 40.89°, and the light's lower end at 26.89°.
+  tab = open_with(fixed_at(at(120, 30)))
+  expect tab.texts(css(".answer li")) == [
+    "Sam sees the top corners at too steep an angle: 1.2° over.",
+    "Sam sees the light reflected in the screen: 14.0° into the glare.",
+  ]
+  enter(tab, "Distance (cm)", "-200")
+  expect tab.count(css(".margin", text: "None")) == 2
+  expect tab.texts(css(".margin.unmet")) == ["1.2° over"]
 }
 
 test "a trial that the mount doesn't offer is marked, even if it passes" {
