@@ -31,12 +31,15 @@ pub fn suggest(plan: Plan) -> Setting {
     invariant settings.has(best) and best_rating == rate(plan, best)
     invariant every other in settings[..i] { not rate(plan, other).beats(best_rating) }
     invariant every other in settings[..i] { best_rating.left_out <= left_out(plan, other).size }
-    invariant best_rating.tightest == tightest(plan, best)
     invariant every other in settings[..i] {
       if left_out(plan, other).size == best_rating.left_out {
         tightest(plan, other) <= best_rating.tightest
       }
     }
+
+    // These follow from the first, but a fresh search doesn't always see that.
+    invariant best_rating.left_out == left_out(plan, best).size
+    invariant best_rating.tightest == tightest(plan, best)
 
     rating = rate(plan, setting)
     if rating.beats(best_rating) { (best, best_rating) = (setting, rating) }
