@@ -94,8 +94,6 @@ fn tightest_for(kiosk: Kiosk, traveler: Traveler) -> Int {
       if examine(kiosk, traveler, tried).spare is some(spare) { least is some(it) and it <= spare }
     }
 
-    invariant least is none or any tried: Need { examine(kiosk, traveler, tried).spare == least }
-
     spare = examine(kiosk, traveler, need).spare else continue
     least = min(least else spare, spare)
   }

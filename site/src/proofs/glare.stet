@@ -14,6 +14,7 @@ proof fn glare_is_real(area: Area, eye: Place, a: Place, b: Place) {
   prove area.mirrors_point(eye, a, b, 1, 0) == area.mirrors_lamp(eye, a)
   prove area.mirrors_point(eye, a, b, 0, 1) == area.mirrors_lamp(eye, b)
 
+  // The reflection may run over either edge.
   crossing_is_mirrored(area, eye, a, b, area.half_height)
   crossing_is_mirrored(area, eye, a, b, -area.half_height)
 }
@@ -48,14 +49,7 @@ proof fn point_is_found(area: Area, eye: Place, a: Place, b: Place, of_a: Size, 
   (top, bottom) = (area.half_height, -area.half_height)
   (a_over, b_over) = (reflection_above(eye, a, top), reflection_above(eye, b, top))
   (a_under, b_under) = (-reflection_above(eye, a, bottom), -reflection_above(eye, b, bottom))
-  prove of_a * a_over + of_b * b_over <= 0
-  prove of_a * a_under + of_b * b_under <= 0
-  if of_b == 0 {
-    prove area.mirrors_lamp(eye, a)
-  } else if of_a == 0 {
-    prove area.mirrors_lamp(eye, b)
-  } else {
-    prove a.out > 0 or b.out > 0
+  if of_a > 0 and of_b > 0 {
     leaves_in_front(of_a, of_b, a_over, b_over, a.out, b.out)
     leaves_in_front(of_a, of_b, a_under, b_under, a.out, b.out)
     leaves_in_front(of_b, of_a, b_over, a_over, b.out, a.out)
@@ -68,10 +62,4 @@ proof fn leaves_in_front(of_a: Int, of_b: Int, a_past: Int, b_past: Int, a_out: 
   require of_a > 0, of_b > 0
   require of_a * a_past + of_b * b_past <= 0, of_a * a_out + of_b * b_out > 0
   claim if b_out > 0 and b_past > 0 { a_past < 0 and b_past * a_out - a_past * b_out > 0 }
-
-  if b_out > 0 and b_past > 0 {
-    prove b_past * (of_a * a_out + of_b * b_out) > 0
-    prove b_out * (of_a * a_past + of_b * b_past) <= 0
-    prove of_a * (b_past * a_out - a_past * b_out) > 0
-  }
 }

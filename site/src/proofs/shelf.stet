@@ -13,8 +13,6 @@ proof fn edges_decide(profile: Profile, from: Position, drop: Int) {
   claim profile.clears_every_point(from, drop) == edges_clear(profile, from, drop)
 
   lip = profile.lip
-  edge_is_exact(profile.top, lip, from, drop)
-  edge_is_exact(profile.bottom, lip, from, drop)
   prove every of_top: Size {
     every of_bottom: Size {
       if edges_clear(profile, from, drop) { profile.clears_point(from, drop, of_top, of_bottom) }
@@ -33,11 +31,6 @@ spec fn is_in_wedge(edge: Position, lip: Position, from: Position, drop: Int) ->
   height >= 0
     and height * (from.ahead - lip.ahead)
       >= max(lip.height - from.height, 0) * (lip.ahead - edge.ahead)
-}
-
-proof fn edge_is_exact(edge: Position, lip: Position, from: Position, drop: Int) {
-  require from.ahead > lip.ahead
-  claim is_in_wedge(edge, lip, from, drop) == (drop <= edge_clearance(edge, lip, from))
 }
 
 proof fn between_edges(profile: Profile, from: Position, drop: Int, of_top: Size, of_bottom: Size) {
