@@ -34,3 +34,14 @@ test "a link with a shared or blank name still says just who is left out" {
   expect tab.texts(css(".answer strong")) == ["It leaves out Sam 2 and Traveler."]
   expect saved_plan(tab).travelers.map(it => it.name) == ["Sam", "Sam 2", "Traveler"]
 }
+
+test "the plan that a link replaced can be brought back once the link's tab is closed" {
+  own = open_with(simple)
+  enter(own, "Width (cm)", "31")
+  open_tab("/#plan={json.encode(fixed_at(at(140, 0)))}").close()
+  expect own.value("Width (cm)") == "40"
+  expect own.is_visible("Earlier plans")
+  own.click("Earlier plans")
+  own.click("Plan 1: 31 × 20 cm, 2 travelers")
+  expect own.value("Width (cm)") == "31"
+}
