@@ -1,0 +1,54 @@
+import json
+import test_tabs { BrowserTab, css, open_tab }
+import ./fixtures { at, fixed_at, simple }
+import ./page_helpers { enter, open_with, saved_plan }
+
+with test_tabs
+
+type Opening = example | link_here | link_in_new_tab
+
+fn open_another(tab: BrowserTab, opening: Opening, linked: Plan) {
+  match opening {
+    :example => {
+      tab.click("Examples")
+      tab.click("A high ceiling")
+    }
+    :link_here => tab.visit("/#plan={json.encode(linked)}")
+    :link_in_new_tab => open_tab("/#plan={json.encode(linked)}").close()
+  }
+}
+
+// Picks each entry of the menu in turn.
+fn plans_on_offer(tab: BrowserTab) -> List<Plan> {
+  if not tab.is_visible("Earlier plans") { return [] }
+  tab.click("Earlier plans")
+  titles = tab.texts(css("[role=menuitem]"))
+  tab.press("escape")
+  var plans = List<Plan>()
+  for title in titles {
+    tab.click("Earlier plans")
+    tab.click(title)
+    plans.push(saved_plan(tab))
+  }
+
+  plans
+}
+
+test "however plans are opened, each one that was worked on can be had after a reload" {
+  set_time_limit(120s)
+  tab = open_with(simple)
+  var worked_on = List<Plan>()
+  for i, opening in [each(Opening.all), each(Opening.all)] {
+    enter(tab, "Light width (cm)", "{50 + i}")
+    worked_on.push(saved_plan(tab))
+    open_another(tab, opening, fixed_at(at(140 + i, 0)))
+  }
+
+  // Bringing one back replaces a plan too, so a second look has to find that one.
+  enter(tab, "Light width (cm)", "77")
+  last = saved_plan(tab)
+  tab.reload()
+  expect plans_on_offer(tab) == worked_on.reversed()
+  tab.reload()
+  expect plans_on_offer(tab) == (worked_on + [last]).reversed()
+}
