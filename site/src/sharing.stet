@@ -24,7 +24,7 @@ task open_link {
   text = copy (router.fragment().strip_prefix("plan=") else return)
   if json.try_decode<Plan>(text) is some(shared) {
     state.open(Plan { ..shared, travelers: named_apart(shared.travelers) })
-    toasts.show("Opened the link's plan. Undo brings back the one before.")
+    toasts.show("Opened the link's plan. If it replaced one of yours, that's under Earlier plans.")
   } else {
     toasts.show("That link is damaged, so the plan hasn't changed.", kind: :error)
   }

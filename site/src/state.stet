@@ -14,6 +14,10 @@ var history = undo.History<Plan>.new()
 live saved_plan =
   storage.slot("plan", Example.check_in_hall.plan(), on.outside_change: @history.clear())
 
+// The plans that others were opened over, oldest first. Undo can't be left to keep them, since it
+// only lasts until its tab is closed or reloaded.
+live replaced = storage.slot("earlier_plans", List<Plan>())
+
 live uses_inches = storage.slot("uses_inches", false)
 
 var trial: Setting? = none
@@ -30,6 +34,7 @@ pub live plan: Plan = match @held_light {
 }
 
 pub live is_saved_plan_unreadable = @saved_plan.is_unreadable
+pub live earlier_plans = @replaced.value
 pub live unit = if @uses_inches.value { Unit.inches } else { Unit.centimeters }
 pub live suggested = suggest(@plan)
 pub live survey = Survey(@plan, @suggested)
@@ -52,8 +57,15 @@ pub fn change(make_change: fn(edit Plan)) {
 }
 
 pub fn open(opened: Plan) {
+  if opened != @saved_plan.value { set_aside(copy @saved_plan.value) }
   save(opened)
   end_trial()
+}
+
+// An example that hasn't been changed is already in a menu.
+fn set_aside(earlier: Plan) {
+  if Example.all.any(example => example.plan() == earlier) { return }
+  @replaced.change(plans => if not plans.has(earlier) { plans.push(earlier) })
 }
 
 pub fn drag_light(distance: LightDistance) { @held_light = distance }

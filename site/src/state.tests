@@ -1,5 +1,5 @@
 import json
-import test_tabs { BrowserTab, css, open_tab }
+import test_tabs { BrowserTab, css, open_tab, role }
 import ./fixtures { at, fixed_at, simple }
 import ./page_helpers { enter, open_with, saved_plan }
 
@@ -20,7 +20,7 @@ fn open_another(tab: BrowserTab, opening: Opening, linked: Plan) {
 
 // Picks each entry of the menu in turn.
 fn plans_on_offer(tab: BrowserTab) -> List<Plan> {
-  if not tab.is_visible("Earlier plans") { return [] }
+  if not tab.is_visible(role(:button, "Earlier plans")) { return [] }
   tab.click("Earlier plans")
   titles = tab.texts(css("[role=menuitem]"))
   tab.press("escape")
@@ -51,4 +51,11 @@ test "however plans are opened, each one that was worked on can be had after a r
   expect plans_on_offer(tab) == worked_on.reversed()
   tab.reload()
   expect plans_on_offer(tab) == (worked_on + [last]).reversed()
+}
+
+test "an example that wasn't changed, or a plan that's opened over itself, isn't set aside" {
+  tab = open_tab("/")
+  open_another(tab, :link_here, simple)
+  open_another(tab, :link_here, simple)
+  expect saved_plan(tab) == simple and plans_on_offer(tab).is_empty()
 }

@@ -1,12 +1,17 @@
 // Puts the findings into sentences.
 import ./findings { End, Finding, examine }
 import ./kiosk { Kiosk }
-import ./plan { Setting, Traveler }
+import ./plan { Plan, Setting, Traveler }
 import ./units { Unit }
 import ./verdict { Need }
 
 pub fn describe_setting(setting: Setting, unit: Unit) -> Text {
   "{unit.show(setting.height)} high, tilted {Unit.degrees.show(setting.tilt)}"
+}
+
+pub fn describe_plan(plan: Plan, unit: Unit) -> Text {
+  size = "{unit.number(plan.screen.width)} × {unit.show(plan.screen.height)}"
+  "{size}, {plan.travelers.size.with_noun("traveler", "travelers")}"
 }
 
 pub fn list_names(travelers: [Traveler]) -> Text { join_with_and(travelers.map(it => it.name)) }

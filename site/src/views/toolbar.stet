@@ -5,6 +5,7 @@ import ../examples { Example }
 import ../sharing
 import ../state
 import ../units { Unit }
+import ../wording { describe_plan }
 
 pub view Toolbar() {
   <div class="row screen-only">
@@ -39,9 +40,21 @@ pub view Toolbar() {
         <menus.MenuItem on.click={state.open(example.plan())}>{example.title}</menus.MenuItem>
       }
     </menus.Menu>
+    if not state.earlier_plans.is_empty() { <EarlierPlans/> }
     <button aria-label="Copy link" on.click={sharing.copy_link()}>
       <Icon name={icons.link}/>
       <span class="wide-only">"Copy link"</span>
     </button>
   </div>
+}
+
+view EarlierPlans() {
+  <menus.Menu>
+    view label() { "Earlier plans" <Icon name={icons.chevron_down}/> }
+    for i, earlier in reverse state.earlier_plans key i {
+      <menus.MenuItem on.click={state.open(earlier)}>
+        "Plan {i + 1}: {describe_plan(earlier, state.unit)}"
+      </menus.MenuItem>
+    }
+  </menus.Menu>
 }
