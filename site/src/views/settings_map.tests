@@ -70,3 +70,14 @@ test "it tells a mount that misses the shading from a kiosk that can't work" {
   enter(tab, "Shelf depth (cm)", "100")
   expect tab.texts(css(".edges p")) == ["Nothing on the map suits everyone, so nothing is green."]
 }
+
+test "it doesn't say that nothing suits everyone, where the sliders find a setting that does" {
+  tab = open_tab("/")
+  enter(tab, "Shelf depth (cm)", "30")
+  enter(tab, "Viewing limit (°)", "49")
+  tab.type("Try a height", "219")
+  tab.type("Try a tilt", "19")
+  expect tab.texts(css(".badge")) == ["Not on this mount", "Suits everyone"]
+  expect tab.texts(css(".edges p"))
+    == ["The green area suits everyone, but the mount has no hole and tilt stop inside it."]
+}
