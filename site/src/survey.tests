@@ -1,3 +1,4 @@
+import random
 import ./edges { Cause, Facing }
 import ./examples { Example }
 import ./findings { examine }
@@ -111,6 +112,36 @@ test "the map agrees with the ray tracer, for a crowd and at the limits" {
   seed = u64(each(0..40))
   compare_with_tracer(likely_plan(seed, most_travelers: max_travelers))
   compare_with_tracer(wide_plan(seed))
+}
+
+// Cuts the viewing limit and everyone's reach, until a setting that passes has just `room` to
+// spare.
+fn tightened(take plan: Plan, setting: Setting, room: Int) -> Plan {
+  kiosk = Kiosk(plan, setting)
+  angles = plan.travelers.filter_map(it => examine(kiosk, it, :sight).spare)
+  plan.view_limit -= (angles.min() else panic("a plan has a traveler")) - room
+  for edit traveler in plan.travelers {
+    traveler.reach -= (examine(kiosk, traveler, :reach).spare else panic("it has a margin")) - room
+  }
+
+  plan
+}
+
+test "if a setting on the map suits everyone, however narrowly, the shading is for everyone" {
+  set_time_limit(120s)
+  seed = u64(each(0..60))
+  plan = likely_plan(seed, most_travelers: 5)
+  var dice = random.new(seed)
+  drawn = List.filled_by(200, _ => Setting {
+    height: 85 * cm + dice.below(50 * cm),
+    tilt: dice.below(50 * degree),
+  })
+
+  known = drawn.first_where(it => passes(plan, it)) else return
+  tight = tightened(plan, known, 2)
+  expect passes(tight, known)
+  survey = surveyed(tight)
+  expect survey.without.is_empty() and not survey.shaded.patches.is_empty()
 }
 
 test "any plan that the page accepts has its mount on the map" (plan: Plan) {
