@@ -3,6 +3,7 @@ import ./contour { Grid, Region, trace_region }
 import ./edges { Edge, find_edges }
 import ./kiosk { Kiosk }
 import ./plan { Height, Plan, Setting, Tilt, Traveler, hole_limits, tilt_limits }
+import ./sliver { find_sliver }
 import ./units { Limits, cm, degree }
 import ./verdict { Need, left_out, meets, passes }
 
@@ -44,7 +45,7 @@ pub data Survey {
 
 pub fn Survey.new(plan: Plan, suggested: Setting) -> Survey {
   bounds = Bounds.of(plan)
-  grid = grid_for(plan, bounds)
+  grid = grid_through_passing(plan, grid_for(plan, bounds))
   nodes = grid.nodes()
   unmet = nodes.map(setting => unmet_needs(Kiosk(plan, setting), plan.travelers))
   zones = Need.all.map(need => find_zone(plan, grid, unmet.map(it => it.has(need)), need))
@@ -87,6 +88,15 @@ fn grid_for(plan: Plan, bounds: Bounds) -> Grid {
     heights: grid_lines(bounds.heights, plan.mount.holes.map(it => Int(it))).map(it => Height(it)),
     tilts: grid_lines(bounds.tilts, plan.mount.stops.map(it => Int(it))).map(it => Tilt(it)),
   }
+}
+
+// If only a sliver between the nodes passes, the grid gets a node inside it.
+fn grid_through_passing(plan: Plan, take grid: Grid) -> Grid {
+  if grid.nodes().any(node => passes(plan, node)) { return grid }
+  found = find_sliver(plan, grid) else return grid
+  if not grid.heights.has(found.height) { grid.heights.push(found.height) }
+  if not grid.tilts.has(found.tilt) { grid.tilts.push(found.tilt) }
+  Grid { heights: grid.heights.sorted(), tilts: grid.tilts.sorted() }
 }
 
 fn grid_lines(range: Limits, stops: [Int]) -> List<Int> {
