@@ -1,6 +1,6 @@
 import test_tabs { BrowserTab, css, open_tab }
 import ../examples { Example }
-import ../fixtures { encloses }
+import ../fixtures { encloses, likely_plan }
 import ../kiosk { Point }
 import ../page_helpers { enter, open_with }
 
@@ -80,4 +80,15 @@ test "it doesn't say that nothing suits everyone, where the sliders find a setti
   expect tab.texts(css(".badge")) == ["Not on this mount", "Suits everyone"]
   expect tab.texts(css(".edges p"))
     == ["The green area suits everyone, but the mount has no hole and tilt stop inside it."]
+}
+
+test "one traveler's reach makes two edges, and each has a number" {
+  // The top corners are out of reach if the screen is high, and again if it's low and leans back.
+  tab = open_with(likely_plan(90))
+  expect tab.texts(css(".edges .need-reach")) == [
+    "Past the top edge: Traveler 1 can't reach the top corners.",
+    "Past the lower right edge: Traveler 1 can't reach the top corners.",
+    "Past the bottom edge: Traveler 2 can't reach the bottom corners.",
+  ]
+  expect tab.count(css(".edge-number.need-reach")) == 3
 }
