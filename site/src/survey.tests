@@ -1,4 +1,5 @@
 import random
+import ./chart { chart_point, plot_size }
 import ./edges { Cause, Facing }
 import ./examples { Example }
 import ./findings { examine }
@@ -112,6 +113,25 @@ test "the map agrees with the ray tracer, for a crowd and at the limits" {
   seed = u64(each(0..40))
   compare_with_tracer(likely_plan(seed, most_travelers: max_travelers))
   compare_with_tracer(wide_plan(seed))
+}
+
+// How many of an edge's strokes can't be got to from its number, by hops of a tenth of the map.
+fn count_strays(edge: Edge, bounds: Bounds) -> Int {
+  var strays = edge.strokes.map(it => chart_point(bounds, it.0))
+  var reached = List.filled(1, chart_point(bounds, edge.middle()))
+  while reached.pop() is some(from) {
+    reached += strays.filter(it => it.distance_to(from) <= plot_size / 10.0)
+    strays.retain(it => it.distance_to(from) > plot_size / 10.0)
+  }
+
+  strays.size
+}
+
+test "every part of the outline leads to the number that explains it" {
+  set_time_limit(120s)
+  survey = surveyed(likely_plan(u64(each(0..100))))
+  expect survey.edges.sum(it => it.strokes.size) == 2 * survey.shaded.outline.size
+  for edge in survey.edges { expect count_strays(edge, survey.bounds) == 0 }
 }
 
 // Cuts the viewing limit and everyone's reach, until a setting that passes has just `room` to
