@@ -56,7 +56,7 @@ pub fn Survey.new(plan: Plan, suggested: Setting) -> Survey {
   rest = Plan { ..plan, travelers: plan.travelers.filter(it => not without.has(it)) }
   if not without.is_empty() { at_nodes = nodes.map(setting => passes(rest, setting)) }
   shaded = trace_region(grid, at_nodes, setting => passes(rest, setting))
-  edges = find_edges(rest, shaded.outline, bounds.heights.span() / bounds.tilts.span())
+  edges = find_edges(rest, shaded.outline, bounds)
   Survey { bounds, zones, without, shaded, edges }
 }
 
