@@ -79,3 +79,13 @@ test "picking the suggestion, or opening an example, ends a trial" {
   tab.click("Check-in hall")
   expect shown(tab) == "105 cm, 20° tilt"
 }
+
+test "the keyboard can try a hole that's between two half centimeters" {
+  tab = open_tab("/")
+  enter(tab, "Hole heights (cm)", "105, 105.3")
+  expect shown(tab) == "105.3 cm, 20° tilt"
+  tab.press_in("Try a height", "right")
+  expect shown(tab) == "105.5 cm, 20° tilt"
+  tab.press_in("Try a height", "left")
+  expect shown(tab) == "105.3 cm, 20° tilt"
+}
