@@ -1,5 +1,9 @@
+import random
 import test_tabs { BrowserTab, css, open_blank_tab, open_tab }
-import ./page_helpers { enter }
+import ./fixtures { simple }
+import ./page_helpers { enter, open_with }
+import ./plan { Plan }
+import ./units { cm, degree }
 
 with test_tabs
 
@@ -88,4 +92,40 @@ test "the keyboard can try a hole that's between two half centimeters" {
   expect shown(tab) == "105.5 cm, 20° tilt"
   tab.press_in("Try a height", "left")
   expect shown(tab) == "105.3 cm, 20° tilt"
+}
+
+// What a slider's own label says, as a key is pressed over and over.
+fn walk(tab: BrowserTab, slider: Str, key: Str, presses: Int) -> List<Text> {
+  var seen = List<Text>()
+  for _ in 0..presses {
+    tab.press_in(slider, key)
+    seen.push(tab.attribute(slider, "aria-valuetext") else panic("a slider has a value"))
+  }
+
+  seen
+}
+
+test "the arrow keys stop at every hole and tilt stop, both ways and in either unit" {
+  set_time_limit(120s)
+  var dice = random.new(u64(each(0..2)))
+  unit = each(Unit.centimeters, Unit.inches)
+  mount = Mount {
+    holes: List.filled_by(4, _ => 110 * cm + dice.below(2 * cm)),
+    stops: List.filled_by(4, _ => 10 * degree + dice.below(2 * degree)),
+  }
+
+  tab = open_with(Plan { ..simple, mount })
+  tab.click(unit.symbol)
+  sliders = [
+    ("Try a height", mount.holes.map(it => unit.show(it))),
+    ("Try a tilt", mount.stops.map(it => Unit.degrees.show(it))),
+  ]
+
+  for (slider, wanted) in sliders {
+    _ = walk(tab, slider, "down", 8)
+    for key in ["right", "left"] {
+      seen = walk(tab, slider, key, 16)
+      expect wanted.all(it => seen.has(it))
+    }
+  }
 }
