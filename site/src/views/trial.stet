@@ -1,4 +1,5 @@
 // Sliders for trying a setting, and how that setting turns out.
+import ../picking { Way, step_along }
 import ../plan { Setting }
 import ../state
 import ../units { Limits, Unit }
@@ -11,6 +12,7 @@ pub view Trial() {
       label="Try a height"
       amount={state.shown.height}
       range={state.survey.bounds.heights}
+      stops={state.plan.mount.holes}
       unit={state.unit}
       on.slide={state.try_setting(Setting { ..state.shown, height: value })}
     />
@@ -18,6 +20,7 @@ pub view Trial() {
       label="Try a tilt"
       amount={state.shown.tilt}
       range={state.survey.bounds.tilts}
+      stops={state.plan.mount.stops}
       unit={:degrees}
       on.slide={state.try_setting(Setting { ..state.shown, tilt: value })}
     />
@@ -43,8 +46,20 @@ view Outcome() {
   </ul>
 }
 
-// The slider itself counts half units.
-view Slider(label: Str, amount: Int, range: Limits, unit: Unit, on.slide: Int) {
+// The slider itself counts half units. Its arrow keys also stop at the mount's holes or tilt stops.
+view Slider(label: Str, amount: Int, range: Limits, stops: [Int], unit: Unit, on.slide: Int) {
+  fn step(event: KeyEvent) {
+    if event.alt or event.meta { return }  // These are the browser's Back and Forward.
+    way: Way = match event.key {
+      "ArrowRight" | "ArrowUp" => :up
+      "ArrowLeft" | "ArrowDown" => :down
+      else => return
+    }
+
+    event.prevent_default()
+    on.slide(step_along(range, unit, stops, amount, way))
+  }
+
   <label class="slider">
     <span>{label}</span>
     <input
@@ -55,6 +70,7 @@ view Slider(label: Str, amount: Int, range: Limits, unit: Unit, on.slide: Int) {
       max={range.high.floor_div(unit.half())}
       value={amount.floor_div(unit.half())}
       on.input={on.slide(value * unit.half())}
+      on.keydown={step(event)}
     />
     <strong>{unit.show(amount)}</strong>
   </label>
