@@ -57,3 +57,12 @@ test "the answer follows the mount" {
   enter(tab, "Tilt stops (°)", "0, 17.5")
   expect tab.texts(css(".answer h2")) == ["Mount it 120 cm high, tilted 17.5°"]
 }
+
+test "adding a hole in inches leaves the others where they were" {
+  tab = open_with(fixed_at(at(120, 17)))
+  tab.click("in")
+  enter(tab, "Hole heights (in)", "{tab.value("Hole heights (in)")}, 60")
+  tab.click("cm")
+  expect tab.value("Hole heights (cm)") == "120, 152.4"
+  expect tab.texts(css(".answer h2")) == ["Mount it 120 cm high, tilted 17°"]
+}
