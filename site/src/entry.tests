@@ -41,7 +41,8 @@ test "only an even list is written as a run" {
   expect write_stops(tilts("0 10 20 35 40 50"), :degrees, tilt_limits) == "0, 10, 20, 35, 40, 50"
 }
 
-test "holes read back as they were written" (mount: Mount) {
-  read = read_stops(write_stops(mount.holes, :centimeters, hole_limits), :centimeters, hole_limits)
+test "holes read back as they were written, in either unit" (mount: Mount) {
+  unit = each(Unit.centimeters, Unit.inches)
+  read = read_stops(write_stops(mount.holes, unit, hole_limits), unit, hole_limits)
   expect read.all(it => mount.holes.any(hole => hole == it)) and mount.holes.all(it => read.has(it))
 }
