@@ -25,7 +25,8 @@ fn out_of_range(unit: Unit, limits: Limits) -> Misread {
 }
 
 // Reads a mount's holes or tilt stops, such as "85, 90 to 120 by 10", and puts them in order.
-pub fn read_stops(text: Str, unit: Unit, limits: Limits) -> List<Int> {
+// `before` has the ones that the field was showing.
+pub fn read_stops(text: Str, unit: Unit, limits: Limits, before: [Int] = []) -> List<Int> {
   words = split_words(text.lower_ascii().replace(unit.symbol, " "))
   var stops = List<Int>(), at = 0
   while at < words.size {
@@ -34,7 +35,7 @@ pub fn read_stops(text: Str, unit: Unit, limits: Limits) -> List<Int> {
       else => (List.filled(1, number(words[at])), 1)
     }
 
-    for amount in numbers.map(it => to_amount(it, unit, limits)) {
+    for amount in numbers.flat_map(it => stops_meant(it, unit, limits, before)) {
       if not stops.has(amount) { stops.push(amount) }
     }
 
@@ -44,6 +45,12 @@ pub fn read_stops(text: Str, unit: Unit, limits: Limits) -> List<Int> {
 
   if stops.is_empty() { fail Misread { advice: "List at least one." } }
   stops.sorted()
+}
+
+// Inches are shown rounded, so a number that was left alone stands for the stop that it showed.
+fn stops_meant(typed: F64, unit: Unit, limits: Limits, before: [Int]) -> List<Int> {
+  kept = before.filter(stop => unit.number(stop).to_float() == typed)
+  if kept.is_empty() { [to_amount(typed, unit, limits)] } else { kept }
 }
 
 fn split_words(text: Str) -> List<Text> {

@@ -43,6 +43,7 @@ test "only an even list is written as a run" {
 
 test "holes read back as they were written, in either unit" (mount: Mount) {
   unit = each(Unit.centimeters, Unit.inches)
-  read = read_stops(write_stops(mount.holes, unit, hole_limits), unit, hole_limits)
+  written = write_stops(mount.holes, unit, hole_limits)
+  read = read_stops(written, unit, hole_limits, before: mount.holes)
   expect read.all(it => mount.holes.any(hole => hole == it)) and mount.holes.all(it => read.has(it))
 }

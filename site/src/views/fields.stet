@@ -30,7 +30,7 @@ pub view StopsField(label: Str, stops: [Int], unit: Unit, limits: Limits, on.ent
 
   fn enter(typed: Str) {
     @refusal = none
-    on.enter(read_stops(typed, unit, limits) catch e {
+    on.enter(read_stops(typed, unit, limits, before: stops) catch e {
       @refusal = Refusal { typed, advice: e.advice }
       return
     })
