@@ -45,3 +45,9 @@ test "everyone who is left out is named, with each of their troubles" {
     "The shelf is in Tia's way: 5.0 cm too low.",
   ]
 }
+
+test "a hole or a tilt stop that's listed twice counts once" {
+  mount = Mount { holes: [120 * cm, 120 * cm], stops: [0, 17 * degree, 0] }
+  tab = open_with(Plan { ..simple, mount })
+  expect tab.texts(css(".answer p"))[0].ends_with(" at 1 of the mount's 2 settings.")
+}
