@@ -65,6 +65,11 @@ pub fn Mount.settings(self) -> List<Setting> {
     every tilt in @stops { result.has(Setting { height, tilt }) }
   }
 
+  // The page counts these, so none comes twice, even if a link repeats a hole.
+  claim every i, one in result {
+    every j, other in result { i == j or one != other }
+  }
+
   @holes.flat_map(height => @stops.map(tilt => Setting { height, tilt }))
 }
 
