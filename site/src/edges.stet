@@ -39,7 +39,9 @@ pub fn find_edges(plan: Plan, outline: [Segment], bounds: Bounds) -> List<Edge> 
 
   var edges = List<Edge>()
   for cause, edit strokes in by_cause {
-    while not strokes.is_empty() { edges.push(Edge(cause, take_run(edit strokes, bounds), bounds)) }
+    while not strokes.is_empty() {
+      edges.push(Edge(cause, take_run(edit strokes, bounds), bounds))
+    }
   }
 
   edges.sorted_by(edge => Int(edge.facing()))
@@ -58,7 +60,8 @@ fn take_run(edit strokes: List<Stroke>, bounds: Bounds) -> List<Stroke> {
   run
 }
 
-// This spans a few cells, so that a sliver that's drawn as a row of beads has one edge on each side.
+// This spans a few cells, so that a sliver that's drawn as a row of beads has one edge on each
+// side.
 fn are_close(a: Setting, b: Setting, bounds: Bounds) -> Bool {
   F64((a.height - b.height).abs()) <= bounds.heights.span() / 16.0
     and F64((a.tilt - b.tilt).abs()) <= bounds.tilts.span() / 16.0
