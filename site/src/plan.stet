@@ -66,11 +66,35 @@ pub fn Mount.settings(self) -> List<Setting> {
   }
 
   // The page counts these, so none comes twice, even if a link repeats a hole.
-  claim every i, one in result {
-    every j, other in result { i == j or one != other }
+  claim result.all_distinct(it => it)
+
+  (heights, tilts) = (without_repeats(@holes), without_repeats(@stops))
+  var settings = List<Setting>()
+  for row, height in heights {
+    invariant every it in settings { heights[..row].has(it.height) and tilts.has(it.tilt) }
+    invariant every done in heights[..row] {
+      every tilt in tilts { settings.has(Setting { height: done, tilt }) }
+    }
+
+    invariant settings.all_distinct(it => it)
+
+    settings += tilts.map(tilt => Setting { height, tilt })
   }
 
-  @holes.flat_map(height => @stops.map(tilt => Setting { height, tilt }))
+  settings
+}
+
+fn without_repeats(items: [Int]) -> List<Int> {
+  claim result.all_distinct(it => it)
+  claim every item in items { result.has(item) }
+  claim every item in result { items.has(item) }
+
+  var kept = List<Int>()
+  for item in items {
+    if not kept.has(item) { kept.push(item) }
+  }
+
+  kept
 }
 
 pub type Posture = standing | seated
