@@ -1,7 +1,8 @@
 import json
 import test_tabs { BrowserTab, css, open_tab, role }
-import ./fixtures { at, fixed_at, simple }
+import ./fixtures { at, fixed_at, sam, simple, tia }
 import ./page_helpers { enter, open_with, saved_plan }
+import ./plan { Traveler }
 
 with test_tabs
 
@@ -58,4 +59,13 @@ test "an example that wasn't changed, or a plan that's opened over itself, isn't
   open_another(tab, :link_here, simple)
   open_another(tab, :link_here, simple)
   expect saved_plan(tab) == simple and plans_on_offer(tab).is_empty()
+}
+
+test "a saved plan's shared names are told apart" {
+  tab = open_with(Plan {
+    ..fixed_at(at(140, 0)),
+    travelers: [Traveler { ..tia, name: "Sam" }, sam],
+  })
+
+  expect tab.texts(css(".answer strong")) == ["It leaves out Sam 2."]
 }

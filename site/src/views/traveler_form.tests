@@ -63,3 +63,9 @@ test "there can be twelve travelers" {
   expect saved_plan(tab).travelers.last()?.name == "Child 10"
   expect tab.is_disabled("Add a traveler")
 }
+
+test "a name that only looks like another is told apart too" {
+  tab = open_travelers()
+  enter(tab, field("Tia", "Name"), "Sam\u{a0}")
+  expect tab.texts(css(".margins strong")) == ["Sam", "Sam 2"]
+}
