@@ -1,4 +1,5 @@
 // Adds and renames travelers. The page says who is left out by name, so no two may share one.
+import unicode
 import ./plan { Plan, Posture, Traveler, max_travelers }
 import ./units { cm }
 
@@ -11,9 +12,13 @@ pub table Build   | title: Str        | posture: Posture | eye_height: Int | rea
   child           | "Child"           | :standing        | 122             | 56         | 12
 }
 
+// Names with the same key read the same. They differ only in case, in spacing, or in how an accent
+// was typed.
+fn reading_key(name: Str) -> Text { unicode.name_key(unicode.words(name).join(" ")) }
+
 pub spec fn have_distinct_names(travelers: [Traveler]) -> Bool {
   every i, one in travelers {
-    every j, other in travelers { i == j or one.name != other.name }
+    every j, other in travelers { i == j or reading_key(one.name) != reading_key(other.name) }
   }
 }
 
