@@ -1,4 +1,5 @@
 // Adds and renames travelers. The page says who is left out by name, so no two may share one.
+import json
 import unicode
 import ./plan { Plan, Posture, Traveler, max_travelers }
 import ./units { cm }
@@ -45,11 +46,19 @@ pub fn rename_traveler(edit plan: Plan, index: Int, typed: Str) {
   if typed.is_blank() { return }
   var others = copy plan.travelers
   _ = others.remove(index)
-  plan.travelers[index].name = unused_name(typed.trim(), others)
+  plan.travelers[index].name = unused_name(unicode.trim(typed), others)
 }
 
-// A link can be written by hand, so its names may be blank or shared.
-pub fn named_apart(travelers: [Traveler]) -> List<Traveler> {
+// Reads a link's plan or a saved one. Either can be written by hand, so its names may be blank or
+// shared.
+pub fn read_plan(text: Str) -> Plan? {
+  claim if result is some(read) { have_distinct_names(read.travelers) }
+
+  written = try json.try_decode<Plan>(text)
+  Plan { ..written, travelers: named_apart(written.travelers) }
+}
+
+fn named_apart(travelers: [Traveler]) -> List<Traveler> {
   claim have_distinct_names(result)
 
   // Nobody is dropped, and nothing changes but names.
@@ -58,7 +67,7 @@ pub fn named_apart(travelers: [Traveler]) -> List<Traveler> {
 
   var named = List<Traveler>()
   for traveler in travelers {
-    wanted = if traveler.name.is_blank() { "Traveler" } else { traveler.name.trim() }
+    wanted = if traveler.name.is_blank() { "Traveler" } else { unicode.trim(traveler.name) }
     named.push(Traveler { ..traveler, name: unused_name(wanted, named) })
   }
 
@@ -66,10 +75,10 @@ pub fn named_apart(travelers: [Traveler]) -> List<Traveler> {
 }
 
 fn unused_name(wanted: Str, others: [Traveler]) -> Text {
-  claim every other in others { other.name != result }
+  claim every other in others { reading_key(other.name) != reading_key(result) }
 
   var name: Text = wanted, number = 1
-  while others.any(other => other.name == name) {
+  while others.any(other => reading_key(other.name) == reading_key(name)) {
     number += 1
     name = "{wanted} {number}"
   }

@@ -3,8 +3,7 @@ import browser
 import json
 import router
 import widgets/toasts
-import ./plan { Plan }
-import ./roster { named_apart }
+import ./roster { read_plan }
 import ./state
 
 pub action copy_link() {
@@ -22,8 +21,8 @@ task open_link {
   restart on router.url
 
   text = copy (router.fragment().strip_prefix("plan=") else return)
-  if json.try_decode<Plan>(text) is some(shared) {
-    state.open(Plan { ..shared, travelers: named_apart(shared.travelers) })
+  if read_plan(text) is some(shared) {
+    state.open(shared)
     toasts.show("Opened the link's plan. If it replaced one of yours, that's under Earlier plans.")
   } else {
     toasts.show("That link is damaged, so the plan hasn't changed.", kind: :error)

@@ -1,7 +1,7 @@
 import test_tabs { css, open_tab }
 import ./fixtures { at, fixed_at, sam, simple, tia }
 import ./page_helpers { enter, open_with, saved_plan }
-import ./plan { Traveler }
+import ./plan { Plan, Traveler }
 
 with test_tabs
 

@@ -4,6 +4,7 @@ import extra/undo
 import ./examples { Example }
 import ./kiosk { Kiosk }
 import ./plan { Light, LightDistance, Plan, Setting }
+import ./roster { read_plan }
 import ./suggestion { suggest }
 import ./survey { Survey }
 import ./units { Unit }
@@ -11,8 +12,12 @@ import ./units { Unit }
 var history = undo.History<Plan>.new()
 
 // An Undo here mustn't erase what was done in another tab.
-live saved_plan =
-  storage.slot("plan", Example.check_in_hall.plan(), on.outside_change: @history.clear())
+live saved_plan = storage.slot(
+  "plan",
+  Example.check_in_hall.plan(),
+  from_text: read_plan,
+  on.outside_change: @history.clear(),
+)
 
 // The plans that others were opened over, oldest first. Undo can't be left to keep them, since it
 // only lasts until its tab is closed or reloaded.
