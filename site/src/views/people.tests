@@ -1,4 +1,4 @@
-import ../fixtures { at, sam, simple }
+import ../fixtures { at, likely_plan, sam, simple, wide_plan }
 import ../plan { Plan, Screen, Shelf }
 
 // The center of each arc in a path, worked out as a browser does. The picture's y goes down.
@@ -34,5 +34,18 @@ test "in front of a tall screen, the arc is still drawn around the shoulder" {
 
   for center in centers(arc_path(Kiosk(tall, at(100, 0)), sam)) {
     expect center.distance_to(Point { x: 20.0, y: -100.0 }) < 0.5
+  }
+}
+
+test "every arc is drawn around its shoulder" (seed: u64) {
+  plan = each(likely_plan(seed), wide_plan(seed))
+  kiosk = Kiosk(plan, plan.mount.settings()[0])
+
+  // An arm that can't span half of the screen's width has no arc.
+  for traveler in plan.travelers.filter(it => arc_radius(kiosk, it) > F64(cm)) {
+    for center in centers(arc_path(kiosk, traveler)) {
+      // The picture is rounded to a millimeter, and a short arc magnifies that.
+      expect center.distance_to(drawn(kiosk.shoulder(traveler))) < 0.7
+    }
   }
 }
