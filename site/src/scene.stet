@@ -16,13 +16,15 @@ pub fn arc_radius(kiosk: Kiosk, traveler: Traveler) -> F64 {
   F64(max(traveler.reach.pow(2) - kiosk.area.half_width.pow(2), 0)).sqrt()
 }
 
-// The upper and lower ends of the arc, which sweeps a little past both edges of the screen.
-pub fn arc_ends(kiosk: Kiosk, traveler: Traveler) -> List<Point> {
+// The top, the middle and the bottom of the arc, which sweeps a little past both edges of the
+// screen.
+pub fn arc_points(kiosk: Kiosk, traveler: Traveler) -> List<Point> {
   shoulder = kiosk.shoulder(traveler)
   radius = arc_radius(kiosk, traveler)
   lifts =
     [kiosk.top(), kiosk.bottom()].map(edge => (edge.y - shoulder.y).atan2(shoulder.x - edge.x))
-  [max(lifts[0], lifts[1]) + arc_overrun, min(lifts[0], lifts[1]) - arc_overrun].map(lift => {
+  (high, low) = (max(lifts[0], lifts[1]) + arc_overrun, min(lifts[0], lifts[1]) - arc_overrun)
+  [high, (high + low) / 2.0, low].map(lift => {
     Point { x: shoulder.x - radius * lift.cos(), y: shoulder.y + radius * lift.sin() }
   })
 }

@@ -44,7 +44,7 @@ test "any plan that the page accepts can be drawn" (plan: Plan, setting: Setting
   kiosk = Kiosk(plan, setting)
   var points = incoming_light(kiosk, plan.light) + reflected_light(kiosk, plan.light)
   for traveler in plan.travelers {
-    points += arm(kiosk, traveler) + arc_ends(kiosk, traveler)
+    points += arm(kiosk, traveler) + arc_points(kiosk, traveler)
     points += glare_ray(kiosk, plan.light, traveler) else []
   }
 

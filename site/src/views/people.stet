@@ -2,7 +2,7 @@
 import ../frame { drawn, drawn_points, spread_out }
 import ../kiosk { Kiosk, Point }
 import ../plan { Traveler }
-import ../scene { arc_ends, arc_radius, glare_ray, sight_lines }
+import ../scene { arc_points, arc_radius, glare_ray, sight_lines }
 import ../state
 import ../units { cm }
 import ../verdict { meets, suits }
@@ -48,8 +48,9 @@ view Lines(kiosk: Kiosk, traveler: Traveler, name_at: Point) {
   </text>
 }
 
+// It's drawn in two halves, since the whole may be over half a circle, and would then bend wrongly.
 fn arc_path(kiosk: Kiosk, traveler: Traveler) -> Text {
-  ends = arc_ends(kiosk, traveler)
+  points = arc_points(kiosk, traveler).map(it => drawn_points([it]))
   radius = (arc_radius(kiosk, traveler) / F64(cm)).round_to(1)
-  "M{drawn_points(ends[..1])} A{radius} {radius} 0 0 0 {drawn_points(ends[1..])}"
+  "M{points.join(" A{radius} {radius} 0 0 0 ")}"
 }

@@ -17,7 +17,8 @@ test "the screen, the shelf, the arcs and the sight lines are drawn to scale" {
   expect tab.count(css(".person-0 .wheel")) == 1 and tab.count(css(".wheel")) == 1
 
   // Sam's 60 cm, less 20 cm sideways, leave 56.57 cm around a shoulder at (40, 100).
-  expect tab.attribute(css(".person-0 .arc"), "d") == "M5.6,-144.9 A56.6 56.6 0 0 0 -16.5,-98"
+  expect tab.attribute(css(".person-0 .arc"), "d")
+    == "M5.6,-144.9 A56.6 56.6 0 0 0 -11.2,-124.1 A56.6 56.6 0 0 0 -16.5,-98"
 }
 
 test "a ray is drawn to the eye that sees glare, and only to that one" {
