@@ -1,4 +1,5 @@
 import ./fixtures { at, encloses, likely_plan, simple, wide_plan }
+import ./kiosk { nearest }
 import ./plan { Plan, Setting }
 
 test "the drawing agrees with the verdict, except within rounding of a limit" (seed: u64) {
@@ -32,6 +33,35 @@ fn arc_covers_screen(kiosk: Kiosk, traveler: Traveler) -> Bool {
   from = kiosk.shoulder(traveler)
   radius = arc_radius(kiosk, traveler)
   [kiosk.top(), kiosk.bottom()].all(edge => (edge.x - from.x).hypot(edge.y - from.y) <= radius)
+}
+
+// Mirrors the light in the glass, and draws a ray from each end of that image through each edge.
+fn edge_rays(kiosk: Kiosk, light: Light) -> List<F64> {
+  pose = kiosk.pose
+  (back, front) = pose.lit_ends(light)
+  [back, front].flat_map(lamp => {
+    out = pose.out(lamp)
+    image = Point { x: lamp.x - 2.0 * out * pose.cosine, y: lamp.y - 2.0 * out * pose.sine }
+    [kiosk.top(), kiosk.bottom()].map(edge => heading(pose, image, edge))
+  })
+}
+
+fn heading(pose: Pose, from: Point, to: Point) -> F64 {
+  (pose.up(to) - pose.up(from)).atan2(pose.out(to) - pose.out(from))
+}
+
+test "the reflection's outline runs along its outermost rays, and stays between them" (seed: u64) {
+  // Only a screen that's partly above the light has the rays in another order.
+  low_light = Plan { ..wide_plan(seed), light: Light { ..simple.light, height: 200 * cm } }
+  plan = each(likely_plan(seed), wide_plan(seed), low_light)
+  for setting in plan.mount.settings() {
+    kiosk = Kiosk(plan, setting)
+    [top, upper, between, lower, bottom] = reflected_light(kiosk, plan.light) else continue
+    rays = edge_rays(kiosk, plan.light).sorted_by(it => nearest(it * 1e9))
+    expect heading(kiosk.pose, top, upper).is_near(rays[3], 1e-6)
+    expect heading(kiosk.pose, bottom, lower).is_near(rays[0], 1e-6)
+    expect rays[0] < heading(kiosk.pose, top.toward(bottom, 0.5), between) < rays[3]
+  }
 }
 
 test "a light behind the screen casts nothing on it" {
