@@ -28,6 +28,10 @@ pub fn add_traveler(edit plan: Plan, build: Build) {
 
   claim if have_distinct_names(old plan.travelers) { have_distinct_names(plan.travelers) }
 
+  // One is added, and nobody who was listed is dropped or changed.
+  claim plan.travelers.size == old plan.travelers.size + 1
+    and every i, it in old plan.travelers { plan.travelers[i] == it }
+
   traveler = Traveler {
     name: unused_name(build.title, plan.travelers),
     posture: build.posture,
@@ -42,6 +46,12 @@ pub fn add_traveler(edit plan: Plan, build: Build) {
 // A blank name is ignored.
 pub fn rename_traveler(edit plan: Plan, index: Int, typed: Str) {
   claim if have_distinct_names(old plan.travelers) { have_distinct_names(plan.travelers) }
+
+  // Nobody is dropped, and nothing changes but that one name.
+  claim plan.travelers.size == old plan.travelers.size and every i, it in old plan.travelers {
+    plan.travelers[i]
+      == if i == index { Traveler { ..it, name: plan.travelers[i].name } } else { it }
+  }
 
   if typed.is_blank() { return }
   var others = copy plan.travelers
