@@ -1,5 +1,5 @@
 import test_tabs { css, open_blank_tab, open_tab }
-import ./fixtures { sam, simple, tia }
+import ./fixtures { at, fixed_at, sam, simple, tia }
 import ./page_helpers { enter, open_with, saved_plan }
 import ./plan { Light, Mount, Plan, Screen, Shelf, Traveler }
 import ./units { cm }
@@ -103,4 +103,14 @@ test "the largest plan is drawn, and fits a phone" {
 test "random use doesn't break the page" {
   set_time_limit(120s)
   open_tab("/").run_random_steps(80)
+}
+
+test "a long name fits a phone, wherever it's shown" {
+  set_time_limit(120s)
+
+  // A field takes 24 letters, and a link any number.
+  long = Traveler { ..sam, name: "W".repeat(each(24, 200)) }
+  tab = open_with(Plan { ..fixed_at(at(140, 0)), travelers: [long, tia] })
+  tab.resize(360, 740)
+  expect not tab.overflows_horizontally(css("html"))
 }
