@@ -53,7 +53,14 @@ body { background: light-dark(#eff2f6, #0c0f14); }
 .masthead hgroup { padding-inline-start: 0.8rem; border-inline-start: 6px solid #f7c325; }
 .masthead h1 { margin: 0; font-size: 1.5rem; }
 .masthead p { margin: 0; }
-.results { display: grid; grid-template-columns: minmax(0, 1fr); gap: 1rem; align-content: start; }
+
+.results {
+  display: grid;
+  grid-template-columns: minmax(0, 1fr);
+  gap: 1rem;
+  align-content: start;
+  overflow-wrap: anywhere;
+}
 
 .pictures {
   display: grid;
