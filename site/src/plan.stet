@@ -71,6 +71,7 @@ pub fn Mount.settings(self) -> List<Setting> {
   (heights, tilts) = (without_repeats(@holes), without_repeats(@stops))
   var settings = List<Setting>()
   for row, height in heights {
+    // So far it has the rows that are done, whole and once each, and nothing else.
     invariant every it in settings { heights[..row].has(it.height) and tilts.has(it.tilt) }
     invariant every done in heights[..row] {
       every tilt in tilts { settings.has(Setting { height: done, tilt }) }
