@@ -1,4 +1,4 @@
-// The exact rule for the shelf. It works in the side view, where the shelf is level.
+// The exact rules for the shelf and the room. They work in the side view, where those are level.
 import ./touch_area { Offset }
 
 part proofs/shelf
@@ -8,6 +8,11 @@ pub data Position { ahead: Offset, height: Offset }
 
 // The screen's two edges, and the front edge of the shelf's top.
 pub data Profile { top: Position, bottom: Position, lip: Position }
+
+// Whether all of the screen is on or above the floor, and no higher than `ceiling`.
+pub spec fn Profile.is_in_room(self, ceiling: Int) -> Bool {
+  0 <= @bottom.height <= ceiling and 0 <= @top.height <= ceiling
+}
 
 // Whether a point of the screen, which is a weighted mean of its edges, could be lowered by `drop`.
 // It has to stay above the shelf, and a straight line to it has to get over the lip.

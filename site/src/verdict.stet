@@ -75,6 +75,9 @@ pub fn left_out(plan: Plan, setting: Setting) -> List<Traveler> {
   claim result == plan.travelers.filter(traveler => not suits(Kiosk(plan, setting), traveler))
   claim result.is_empty() == every it in plan.travelers { can_use(Kiosk(plan, setting), it) }
 
+  // A screen that can't be mounted is no use to anyone.
+  claim Kiosk(plan, setting).profile.is_in_room(plan.light.height) or result == plan.travelers
+
   kiosk = Kiosk(plan, setting)
   found = plan.travelers.filter(traveler => not suits(kiosk, traveler))
   prove found.is_empty() == every it in plan.travelers { suits(kiosk, it) }
@@ -88,6 +91,7 @@ pub fn left_out(plan: Plan, setting: Setting) -> List<Traveler> {
 
 pub fn passes(plan: Plan, setting: Setting) -> Bool {
   claim result == every it in plan.travelers { can_use(Kiosk(plan, setting), it) }
+  claim if result { Kiosk(plan, setting).profile.is_in_room(plan.light.height) }
 
   kiosk = Kiosk(plan, setting)
   for i, traveler in plan.travelers {
