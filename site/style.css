@@ -23,6 +23,7 @@
 .need-sight { --need: light-dark(#1c6fd1, #6fb4ff); }
 .need-glare { --need: var(--glare); }
 .need-shelf { --need: light-dark(#4a5666, #aab5c2); }
+.need-room { --need: light-dark(#7048e8, #b197fc); }
 
 .person-0 { --person: light-dark(#0b7285, #4cc9dd); }
 .person-1 { --person: light-dark(#9c36b5, #dd96f0); }

@@ -96,7 +96,7 @@ test "the largest plan is drawn, and fits a phone" {
   })
 
   tab.resize(360, 740)
-  expect tab.count(css(".dot")) == 3600 and tab.count(css(".margin")) == 48
+  expect tab.count(css(".dot")) == 3600 and tab.count(css(".margin")) == 60
   expect not tab.overflows_horizontally(css("html"))
 }
 

@@ -14,6 +14,13 @@ pub spec fn Profile.is_in_room(self, ceiling: Int) -> Bool {
   0 <= @bottom.height <= ceiling and 0 <= @top.height <= ceiling
 }
 
+// How far the screen goes into the floor or above `ceiling`, which is 0 if it does neither.
+pub fn Profile.overlap(self, ceiling: Offset) -> Size {
+  claim (result == 0) == @is_in_room(ceiling)
+
+  max(max(-min(@bottom.height, @top.height), max(@bottom.height, @top.height) - ceiling), 0)
+}
+
 // Whether a point of the screen, which is a weighted mean of its edges, could be lowered by `drop`.
 // It has to stay above the shelf, and a straight line to it has to get over the lip.
 pub spec fn Profile.clears_point(

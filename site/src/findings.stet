@@ -7,8 +7,8 @@ import ./verdict { Need, meets }
 
 pub type End = top | bottom
 
-// `spare` is a length for reach and the shelf, and an angle for sight and glare. It's none where
-// there's nothing to come near, as with a light behind the screen. `end` is where it's tightest.
+// `spare` is an angle for sight and glare, and otherwise a length. It's none where there's no
+// margin to count, as with a light behind the screen. `end` is where it's tightest.
 pub data Finding { key need: Need, spare: Int?, end: End }
 
 pub fn Finding.is_met(self) -> Bool {
@@ -26,11 +26,17 @@ pub fn examine(kiosk: Kiosk, traveler: Traveler, need: Need) -> Finding {
   claim if need is :reach | :sight { result.spare is not none }
   claim if need == :shelf { result.spare == kiosk.shelf_clearance(traveler) }
 
+  // A screen that fits the room has no margin for that, and one that doesn't misses by its overlap.
+  claim if need == :room {
+    if kiosk.overlap() == 0 { result.spare is none } else { result.spare == -kiosk.overlap() }
+  }
+
   (measured, end) = match need {
     :reach => spare_reach(kiosk, traveler)
     :sight => spare_angle(kiosk, traveler)
     :glare => angle_from_glare(kiosk, traveler)
     :shelf => spare_height(kiosk, traveler)
+    :room => miss_of_room(kiosk)
   }
 
   if not meets(kiosk, traveler, need) {
@@ -73,6 +79,12 @@ fn angle_from_glare(kiosk: Kiosk, traveler: Traveler) -> (Int?, End) {
 
 fn spare_height(kiosk: Kiosk, traveler: Traveler) -> (Int?, End) {
   (kiosk.shelf_clearance(traveler), :bottom)
+}
+
+// No screen is tall enough to overlap at both ends.
+fn miss_of_room(kiosk: Kiosk) -> (Int?, End) {
+  if kiosk.overlap() == 0 { return (none, :top) }
+  (-kiosk.overlap(), if kiosk.profile.bottom.height < 0 { :bottom } else { :top })
 }
 
 fn sideways_to_corner(kiosk: Kiosk, from: Place) -> F64 {

@@ -98,7 +98,7 @@ test "a light that's level with the glass or the eyes has the ray tracer's margi
 // Otherwise the comparison could pass because everything failed there.
 test "the wide plans both meet and miss each need, at extreme tilts under a high light" {
   var outcomes = Set<(Need, Bool, Bool)>()
-  for seed in 0..50 {
+  for seed in 0..100 {
     plan = wide_plan(u64(seed))
     if plan.light.height <= 440 * cm { continue }
     for setting in plan.mount.settings().filter(it => not -10 * degree <= it.tilt <= 60 * degree) {

@@ -1,7 +1,7 @@
 // Puts the screen, the light and the travelers in the room, and turns them into the screen's frame.
 // This is where the trigonometry is, and each place is rounded to a tenth of a millimeter.
 import ./clearance { Position, Profile }
-import ./plan { Drop, Light, Plan, Setting, Shelf, Traveler, ViewLimit }
+import ./plan { Drop, Light, LightHeight, Plan, Setting, Shelf, Traveler, ViewLimit }
 import ./touch_area { Area, Place, Slope, slope_scale }
 import ./units { degree }
 
@@ -57,6 +57,7 @@ pub data Kiosk {
   shelf: Shelf,
   profile: Profile,
   light: (Place, Place),
+  light_height: LightHeight,
   view_limit: ViewLimit,
   view_slope: Slope,
   shoulder_drop: Drop,
@@ -68,7 +69,7 @@ pub fn Kiosk.new(plan: Plan, setting: Setting) -> Kiosk {
   claim plan.screen.height <= 2 * result.area.half_height <= plan.screen.height + 1
 
   // The rules get the plan's own measurements.
-  claim result.shelf == plan.shelf
+  claim result.shelf == plan.shelf and result.light_height == plan.light.height
   claim result.profile.lip.ahead == plan.shelf.depth
     and result.profile.lip.height == plan.shelf.height
   claim result.view_limit == plan.view_limit and result.shoulder_drop == plan.shoulder_drop
@@ -87,6 +88,7 @@ pub fn Kiosk.new(plan: Plan, setting: Setting) -> Kiosk {
       lip: Position { ahead: plan.shelf.depth, height: plan.shelf.height },
     },
     light: (pose.place(back), pose.place(front)),
+    light_height: plan.light.height,
     view_limit: plan.view_limit,
     view_slope: nearest(radians(plan.view_limit).tan() * F64(slope_scale)),
     shoulder_drop: plan.shoulder_drop,
@@ -119,6 +121,9 @@ pub fn Kiosk.shoulder_position(self, traveler: Traveler) -> Position {
     height: traveler.eye_height - @shoulder_drop,
   }
 }
+
+// The light's height counts as the ceiling, wherever the light hangs.
+pub fn Kiosk.overlap(self) -> Size { @profile.overlap(@light_height) }
 
 // A shelf with no depth isn't there.
 pub fn Kiosk.shelf_clearance(self, traveler: Traveler) -> Int? {

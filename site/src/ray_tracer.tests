@@ -35,6 +35,7 @@ pub fn trace_margin(plan: Plan, setting: Setting, traveler: Traveler, need: Need
     :sight => trace_sight(glass, eye, F64(plan.view_limit))
     :glare => trace_glare(glass, eye, plan)
     :shelf => trace_shelf(glass, shoulder, lip)
+    :room => trace_room(glass, F64(plan.light.height))
   }
 }
 
@@ -145,4 +146,11 @@ fn is_blocked(point: Vector, shoulder: Vector, lip: Vector) -> Bool {
   arm = shoulder.to(point)
   share_at_lip = (lip.x - shoulder.x) / arm.x
   point.y < lip.y or (share_at_lip < 1.0 and shoulder.y + arm.y * share_at_lip < lip.y)
+}
+
+// Rounding moves an edge by up to 1, which decides whether one that's about level has a margin.
+fn trace_room(glass: Glass, ceiling: F64) -> Margin {
+  spare = least(glass.points().map(it => min(it.y, ceiling - it.y)))
+  if spare.abs() <= 1.0 { return Margin { spare: none, slack: undecided } }
+  if spare > 0.0 { Margin { spare: none, slack: 0.0 } } else { Margin { spare, slack: 1.0 } }
 }

@@ -47,5 +47,5 @@ fn has_same_trouble(kiosks: [Kiosk], traveler: Traveler) -> Bool {
     }
   }
 
-  [Need.glare, :shelf].any(need => kiosks.all(it => not meets(it, traveler, need)))
+  [Need.glare, :shelf, :room].any(need => kiosks.all(it => not meets(it, traveler, need)))
 }

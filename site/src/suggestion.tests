@@ -1,8 +1,10 @@
+import ./examples { Example }
 import ./fixtures { at, likely_plan, sam, simple, tia, wide_plan }
 import ./plan { Mount, Traveler, max_travelers }
 import ./ray_tracer { trace_margin, undecided }
 import ./units { cm, degree }
 import ./verdict { passes }
+import ./wording { list_names }
 
 fn ratings(plan: Plan) -> List<Rating> { plan.mount.settings().map(it => rate(plan, it)) }
 
@@ -105,4 +107,11 @@ test "the ray tracer finds no better setting than the suggestion" (seed: u64) {
       }
     }
   }
+}
+
+test "the examples' answers" {
+  expect Example.all.map(it => suggest(it.plan()))
+    == [at(105, 20), at(95, 30), at(115, 10), at(120, 10)]
+  names = Example.all.map(it => list_names(left_out(it.plan(), suggest(it.plan()))))
+  expect names == ["", "Jonas", "Maya", ""]
 }

@@ -8,6 +8,7 @@ pub table Need | label: Str {
   sight        | "Viewing angle"
   glare        | "Glare"
   shelf        | "Shelf"
+  room         | "Room"
 }
 
 // What a traveler is owed, said point by point and without the shortcuts that the code takes.
@@ -31,6 +32,7 @@ pub spec fn holds_everywhere(kiosk: Kiosk, traveler: Traveler, need: Need) -> Bo
     :glare => not area.mirrors_any_point(kiosk.eye_place(traveler), kiosk.light.0, kiosk.light.1)
     :shelf => kiosk.shelf.depth == 0
       or kiosk.profile.clears_every_point(kiosk.shoulder_position(traveler), 0)
+    :room => kiosk.profile.is_in_room(kiosk.light_height)
   }
 }
 
@@ -41,6 +43,7 @@ pub spec fn can_use(kiosk: Kiosk, traveler: Traveler) -> Bool {
     and holds_everywhere(kiosk, traveler, :sight)
     and holds_everywhere(kiosk, traveler, :glare)
     and holds_everywhere(kiosk, traveler, :shelf)
+    and holds_everywhere(kiosk, traveler, :room)
 }
 
 pub fn meets(kiosk: Kiosk, traveler: Traveler, need: Need) -> Bool {
@@ -49,14 +52,12 @@ pub fn meets(kiosk: Kiosk, traveler: Traveler, need: Need) -> Bool {
     :sight => kiosk.area.is_in_view(kiosk.eye_place(traveler), kiosk.view_slope)
     :glare => not kiosk.area.mirrors(kiosk.eye_place(traveler), kiosk.light.0, kiosk.light.1)
     :shelf => kiosk.shelf_clearance(traveler) is not some(..0)
+    :room => kiosk.overlap() == 0
   }
 }
 
 pub fn suits(kiosk: Kiosk, traveler: Traveler) -> Bool {
-  meets(kiosk, traveler, :reach)
-    and meets(kiosk, traveler, :sight)
-    and meets(kiosk, traveler, :glare)
-    and meets(kiosk, traveler, :shelf)
+  Need.all.all(need => meets(kiosk, traveler, need))
 }
 
 // These aren't claims of the two functions, where they would swamp the proof about `filter` below.

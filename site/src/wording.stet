@@ -30,24 +30,26 @@ expect join_with_and(["Al", "Bo", "Cy"]) == "Al, Bo and Cy"
 
 // A few words, such as "2.5 cm short".
 pub fn describe_finding(finding: Finding, unit: Unit) -> Text {
-  spare = finding.spare else return "None"
-  measure = if finding.need is :reach | :shelf { unit } else { Unit.degrees }
+  spare = finding.spare else return if finding.need == :room { "Fits" } else { "None" }
+  measure = if finding.need is :sight | :glare { Unit.degrees } else { unit }
   amount = if spare < 0 {
     measure.show_rounded_up(-spare)
   } else {
     measure.show_rounded_down(spare)
   }
 
-  "{amount} {outcome(finding.need, finding.is_met())}"
+  "{amount} {outcome(finding.need, finding.is_met(), finding.end)}"
 }
 
-table outcome(need: Need, is_met: Bool) -> Str {
-  :reach or :sight | true  => "to spare"
-  :glare or :shelf | true  => "clear"
-  :reach           | false => "short"
-  :sight           | false => "over"
-  :glare           | false => "into the glare"
-  :shelf           | false => "too low"
+table outcome(need: Need, is_met: Bool, end: End) -> Str {
+  :reach or :sight | true  | _       => "to spare"
+  _                | true  | _       => "clear"
+  :reach           | false | _       => "short"
+  :sight           | false | _       => "over"
+  :glare           | false | _       => "into the glare"
+  :shelf           | false | _       => "too low"
+  :room            | false | :bottom => "below the floor"
+  :room            | false | :top    => "above the light"
 }
 
 // What goes wrong when a need isn't met.
@@ -57,18 +59,24 @@ pub fn describe_trouble(name: Str, need: Need, end: End) -> Text {
     :sight => "{name} sees the {end.name} corners at too steep an angle"
     :glare => "{name} sees the light reflected in the screen"
     :shelf => "The shelf is in {name}'s way"
+    :room => "The screen is {outcome(need, false, end)}"
   }
 }
 
-// A sentence for each need that isn't met.
+// A sentence for each need that isn't met. The room is the same for all, so it comes once, and
+// first.
 pub fn list_troubles(kiosk: Kiosk, travelers: [Traveler], unit: Unit) -> List<Text> {
   var sentences = List<Text>()
-  for traveler in travelers {
+  for i, traveler in travelers {
     for need in Need.all {
       finding = examine(kiosk, traveler, need)
       if finding.is_met() { continue }
-      trouble = describe_trouble(traveler.name, need, finding.end)
-      sentences.push("{trouble}: {describe_finding(finding, unit)}.")
+      miss = describe_finding(finding, unit)
+      if need != :room {
+        sentences.push("{describe_trouble(traveler.name, need, finding.end)}: {miss}.")
+      } else if i == 0 {
+        sentences.insert(0, "The screen is {miss}.")
+      }
     }
   }
 

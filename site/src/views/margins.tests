@@ -8,10 +8,11 @@ test "the table gives each traveler's margins, rounded against the setting" {
   // These are the cases that findings.tests works out. Tia's light is at atan(140 / 160), and her
   // top edge at -atan(30 / 40), which are 78.06° apart.
   tab = open_with(fixed_at(at(120, 0)))
-  expect tab.texts(css(".margins th")) == ["Traveler", "Reach", "Viewing angle", "Glare", "Shelf"]
+  expect tab.texts(css(".margins th"))
+    == ["Traveler", "Reach", "Viewing angle", "Glare", "Shelf", "Room"]
   expect tab.texts(css(".margins td strong, .margin")) == [
-    "Sam", "6.1 cm to spare", "15.7° to spare", "34.3° clear", "30.0 cm clear",
-    "Tia", "16.1 cm to spare", "8.4° over", "78.0° clear", "30.0 cm clear",
+    "Sam", "6.1 cm to spare", "15.7° to spare", "34.3° clear", "30.0 cm clear", "Fits",
+    "Tia", "16.1 cm to spare", "8.4° over", "78.0° clear", "30.0 cm clear", "Fits",
   ]
   expect tab.texts(css(".margin.unmet")) == ["8.4° over"]
   expect tab.texts(css(".badge")) == ["Leaves out Tia"]

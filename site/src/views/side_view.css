@@ -18,6 +18,7 @@ select { max-width: 9rem; min-height: 2rem; padding-block: 0; }
 .shelf.unmet { fill: var(--fail); }
 .case { fill: var(--case); }
 .glass { stroke: #38b6ff; stroke-width: 3; }
+.glass.unmet { stroke: var(--fail); }
 
 .lamp { fill: #ffd43b; stroke: var(--glare); stroke-width: 1.5; cursor: ew-resize; }
 .hint { fill: var(--muted-foreground); font-size: 0.9em; text-anchor: middle; }

@@ -78,7 +78,11 @@ view Drawing(is_close_up: Bool, only: Str) {
     <Room frame={@frame} kiosk={state.kiosk} light={state.plan.light}/>
     <Stand kiosk={state.kiosk}/>
     <People kiosk={state.kiosk} only={only} line_height={@frame.pixel() * 16.0}/>
-    <polyline class="glass" points={drawn_points([state.kiosk.top(), state.kiosk.bottom()])}/>
+    <polyline
+      class="glass"
+      class.unmet={state.kiosk.overlap() > 0}
+      points={drawn_points([state.kiosk.top(), state.kiosk.bottom()])}
+    />
     <Lamp
       frame={@frame}
       light={state.plan.light}
