@@ -1,0 +1,30 @@
+// An arm can't go through the glass.
+import test_tabs { css }
+import ./examples { Example }
+import ./page_helpers { enter, open_with }
+import ./plan { Mount, Plan, Shelf, Traveler }
+import ./units { cm, degree }
+
+const hall = Example.check_in_hall.plan()
+
+// Maya's shoulder is 16.13 cm from the bottom edge, and under the plane of the screen. With 27 cm
+// of glass and 17 cm sideways, she needs hypot(43.13, 17), which is 46.36 cm.
+const nearly_flat = Plan {
+  ..hall,
+  shelf: Shelf { ..hall.shelf, depth: 0 },
+  mount: Mount { holes: [110 * cm], stops: [80 * degree] },
+  view_limit: 80 * degree,
+  travelers: [Traveler { ..hall.travelers[0], reach: 45 * cm, gap: 10 * cm }],
+}
+
+test "from under the screen, an arm has to go over its edge" with test_tabs {
+  tab = open_with(nearly_flat)
+  expect tab.texts(css(".answer strong")) == ["It leaves out Maya."]
+  expect tab.texts(css(".answer li")) == ["Maya can't reach the top corners: 1.4 cm short."]
+  expect tab.count(css(".arc.unmet")) == 1
+  tab.click("Travelers")
+  enter(tab, "Reach (cm)", "47")
+  expect tab.texts(css(".answer h2")) == ["Mount it 110 cm high, tilted 80°"]
+  expect tab.texts(css(".margin"))[0] == "0.6 cm to spare"
+  expect tab.count(css(".arc.unmet")) == 0
+}
