@@ -92,9 +92,25 @@ fn search(from: F64, to: F64, holds: fn(F64) -> Bool) -> F64 {
 
 fn trace_reach(glass: Glass, shoulder: Vector, reach: F64) -> Margin {
   Margin {
-    spare: reach - most(glass.points().map(it => it.to(shoulder).length())),
+    spare: reach - most(glass.points().map(it => path_length(glass, shoulder, it))),
     slack: 1.0 + drift,
   }
+}
+
+// From behind the glass, this searches the nearer edge for the best place to cross it.
+fn path_length(glass: Glass, shoulder: Vector, point: Vector) -> F64 {
+  if glass.distance_out(shoulder) >= 0.0 { return shoulder.to(point).length() }
+  (top, bottom) = (glass.point(glass.height / 2.0), glass.point(-glass.height / 2.0))
+  edge = if shoulder.to(top).length() < shoulder.to(bottom).length() { top } else { bottom }
+  best = search(-glass.width / 2.0, glass.width / 2.0, z => {
+    by_way_of(Vector { ..edge, z: z + 0.001 }, shoulder, point) > by_way_of(Vector { ..edge, z }, shoulder, point)
+  })
+
+  by_way_of(Vector { ..edge, z: best }, shoulder, point)
+}
+
+fn by_way_of(bend: Vector, from: Vector, to: Vector) -> F64 {
+  from.to(bend).length() + bend.to(to).length()
 }
 
 fn trace_sight(glass: Glass, eye: Vector, limit: F64) -> Margin {

@@ -80,3 +80,31 @@ test "any plan that the page accepts can be drawn" (plan: Plan, setting: Setting
 
   expect points.all(point => point.x.is_finite() and point.y.is_finite())
 }
+
+// Whether a line passes behind the touch area, between its top and bottom edges.
+fn is_behind_glass(kiosk: Kiosk, from: Point, to: Point) -> Bool {
+  List.filled_by(101, i => from.toward(to, F64(i) / 100.0)).any(point => {
+    kiosk.pose.out(point) < -0.01 and kiosk.pose.up(point).abs() < F64(kiosk.area.half_height)
+  })
+}
+
+test "an arm is never drawn behind the glass, and gets to the far edge just when it reaches" (
+  seed: u64,
+) {
+  plan = each(likely_plan(seed), wide_plan(seed))
+  for setting in plan.mount.settings() {
+    kiosk = Kiosk(plan, setting)
+    for traveler in plan.travelers {
+      [shoulder, elbow, fingertip] = arm(kiosk, traveler) else panic("an arm has three points")
+      expect not is_behind_glass(kiosk, shoulder, elbow)
+      expect not is_behind_glass(kiosk, elbow, fingertip)
+      if not is_clear_cut(examine(kiosk, traveler, :reach).spare) { continue }
+      (top, bottom) = (kiosk.top(), kiosk.bottom())
+      far = if shoulder.distance_to(top) > shoulder.distance_to(bottom) { top } else { bottom }
+
+      // Within rounding of the middle, either edge may be the far one.
+      if kiosk.shoulder_place(traveler).up == 0 { continue }
+      expect (fingertip.distance_to(far) < 0.01) == meets(kiosk, traveler, :reach)
+    }
+  }
+}

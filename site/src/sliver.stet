@@ -2,7 +2,7 @@
 import ./contour { Grid, halfway }
 import ./kiosk { Kiosk }
 import ./plan { Plan, Setting, Traveler }
-import ./touch_area { Spot, can_see, can_touch }
+import ./touch_area { Spot, can_see }
 import ./verdict { Need, meets, passes }
 
 pub fn find_sliver(plan: Plan, grid: Grid) -> Setting? {
@@ -41,7 +41,7 @@ fn has_same_trouble(kiosks: [Kiosk], traveler: Traveler) -> Bool {
   area = kiosks[0].area
   for up in [area.half_height, -area.half_height] {
     spot = Spot { across: area.half_width, up }
-    if kiosks.all(it => not can_touch(it.shoulder_place(traveler), traveler.reach, spot))
+    if kiosks.all(it => not area.can_touch(it.shoulder_place(traveler), traveler.reach, spot))
         or kiosks.all(it => not can_see(it.eye_place(traveler), it.view_slope, spot)) {
       return true
     }

@@ -37,8 +37,32 @@ pub spec fn distance_squared(from: Place, spot: Spot) -> Int {
   spot.across * spot.across + (from.up - spot.up) * (from.up - spot.up) + from.out * from.out
 }
 
-pub fn can_touch(shoulder: Place, reach: Extent, spot: Spot) -> Bool {
-  claim result == (distance_squared(shoulder, spot) <= reach * reach)
+// A path over an edge and then along the glass is shortest when it's straight once it's unfolded at
+// that edge. `to_edge` is how far the shoulder is from there.
+spec fn unfolded_squared(to_edge: Int, edge: Int, spot: Spot) -> Int {
+  length = to_edge + (spot.up - edge).abs()
+  length * length + spot.across * spot.across
+}
+
+pub fn Area.can_touch(self, shoulder: Place, reach: Extent, spot: Spot) -> Bool {
+  spec edge = if shoulder.up > 0 { @half_height } else { -@half_height }
+  spec to_edge_squared = distance_squared(shoulder, Spot { across: 0, up: edge })
+
+  claim if shoulder.out >= 0 { result == (distance_squared(shoulder, spot) <= reach * reach) }
+
+  // From behind the glass, the arm goes over the nearer edge. Its distance from that is seldom a
+  // whole number, so these two hold it between the ones on either side.
+  claim every whole: Size {
+    if shoulder.out < 0 and result and whole * whole <= to_edge_squared {
+      unfolded_squared(whole, edge, spot) <= reach * reach
+    }
+  }
+
+  claim every whole: Size {
+    if shoulder.out < 0 and whole * whole >= to_edge_squared and unfolded_squared(whole, edge, spot) <= reach * reach {
+      result
+    }
+  }
 
   sideways_squared(shoulder, spot) + shoulder.out * shoulder.out <= reach * reach
 }
@@ -68,10 +92,10 @@ pub fn can_see(eye: Place, limit: Slope, spot: Spot) -> Bool {
 
 pub fn Area.is_in_reach(self, shoulder: Place, reach: Extent) -> Bool {
   claim result == every spot: Spot {
-    if @has(spot) { can_touch(shoulder, reach, spot) }
+    if @has(spot) { @can_touch(shoulder, reach, spot) }
   }
 
-  can_touch(shoulder, reach, @farthest_corner(shoulder))
+  @can_touch(shoulder, reach, @farthest_corner(shoulder))
 }
 
 pub fn Area.is_in_view(self, eye: Place, limit: Slope) -> Bool {

@@ -1,7 +1,7 @@
 // Decides whether a setting passes, and who it leaves out.
 import ./kiosk { Kiosk }
 import ./plan { Plan, Setting, Traveler }
-import ./touch_area { Spot, can_see, can_touch }
+import ./touch_area { Spot, can_see }
 
 pub table Need | label: Str {
   reach        | "Reach"
@@ -20,7 +20,7 @@ pub spec fn holds_everywhere(kiosk: Kiosk, traveler: Traveler, need: Need) -> Bo
     :reach => {
       shoulder = kiosk.shoulder_place(traveler)
       every spot: Spot {
-        if area.has(spot) { can_touch(shoulder, traveler.reach, spot) }
+        if area.has(spot) { area.can_touch(shoulder, traveler.reach, spot) }
       }
     }
     :sight => {
