@@ -48,7 +48,13 @@ pub fn examine(kiosk: Kiosk, traveler: Traveler, need: Need) -> Finding {
 
 fn spare_reach(kiosk: Kiosk, traveler: Traveler) -> (Int?, End) {
   shoulder = kiosk.shoulder_place(traveler)
-  needed = sideways_to_corner(kiosk, shoulder).hypot(F64(shoulder.out))
+  needed = if shoulder.out < 0 {
+    to_edge = F64(shoulder.up - kiosk.area.nearer_edge(shoulder)).hypot(F64(shoulder.out))
+    (to_edge + F64(2 * kiosk.area.half_height)).hypot(F64(kiosk.area.half_width))
+  } else {
+    sideways_to_corner(kiosk, shoulder).hypot(F64(shoulder.out))
+  }
+
   (traveler.reach - nearest(needed.ceil()), far_end(shoulder))
 }
 

@@ -103,7 +103,8 @@ fn path_length(glass: Glass, shoulder: Vector, point: Vector) -> F64 {
   (top, bottom) = (glass.point(glass.height / 2.0), glass.point(-glass.height / 2.0))
   edge = if shoulder.to(top).length() < shoulder.to(bottom).length() { top } else { bottom }
   best = search(-glass.width / 2.0, glass.width / 2.0, z => {
-    by_way_of(Vector { ..edge, z: z + 0.001 }, shoulder, point) > by_way_of(Vector { ..edge, z }, shoulder, point)
+    by_way_of(Vector { ..edge, z: z + 0.001 }, shoulder, point)
+      > by_way_of(Vector { ..edge, z }, shoulder, point)
   })
 
   by_way_of(Vector { ..edge, z: best }, shoulder, point)

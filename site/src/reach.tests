@@ -28,3 +28,13 @@ test "from under the screen, an arm has to go over its edge" with test_tabs {
   expect tab.texts(css(".margin"))[0] == "0.6 cm to spare"
   expect tab.count(css(".arc.unmet")) == 0
 }
+
+test "the arm is drawn over the edge and along the glass, and its arc is around that edge"
+    with test_tabs {
+  // 45 cm, less 17 cm sideways, leave 41.67 cm. Past the edge that's 25.54 cm, of 27 cm of glass.
+  tab = open_with(nearly_flat)
+  expect tab.attribute(css(".glass"), "points") == "-13.3,-112.3 13.3,-107.7"
+  expect tab.attribute(css(".arm"), "points") == "23.3,-95 13.3,-107.7 -11.9,-112.1"
+  expect tab.attribute(css(".arc"), "d")
+    == "M-8.8,-120.4 A25.5 25.5 0 0 0 -11.9,-112.1 A25.5 25.5 0 0 0 -11.9,-103.2"
+}

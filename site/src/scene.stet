@@ -10,36 +10,65 @@ const ray_length = F64(10_000 * cm)
 
 const arc_overrun = radians(20 * degree)
 
-// An arm spends some of its length going sideways to a corner, and this is what's left. So an arc
-// with this radius takes in the whole screen just when the traveler can reach all of it.
-pub fn arc_radius(kiosk: Kiosk, traveler: Traveler) -> F64 {
+// An arm spends some of its length going sideways to a corner, and this is what's left.
+fn arm_length(kiosk: Kiosk, traveler: Traveler) -> F64 {
   F64(max(traveler.reach.pow(2) - kiosk.area.half_width.pow(2), 0)).sqrt()
+}
+
+// The edge that an arm has to go over, if its shoulder is behind the plane of the glass.
+fn edge_in_the_way(kiosk: Kiosk, traveler: Traveler) -> Point? {
+  shoulder = kiosk.shoulder(traveler)
+  if kiosk.pose.out(shoulder) >= 0.0 { return none }
+  kiosk.pose.on_glass(F64(kiosk.area.nearer_edge(kiosk.pose.place(shoulder))))
+}
+
+// It takes in the whole screen just when the traveler can reach all of it.
+pub data Arc { center: Point, radius: F64 }
+
+// An arm swings from the shoulder, or what's left of it does from the edge that it has gone over.
+pub fn Arc.new(kiosk: Kiosk, traveler: Traveler) -> Arc {
+  (shoulder, length) = (kiosk.shoulder(traveler), arm_length(kiosk, traveler))
+  if edge_in_the_way(kiosk, traveler) is some(edge) and shoulder.distance_to(edge) < length {
+    return Arc { center: edge, radius: length - shoulder.distance_to(edge) }
+  }
+
+  Arc { center: shoulder, radius: length }
 }
 
 // The top, the middle and the bottom of the arc, which sweeps a little past both edges of the
 // screen.
 pub fn arc_points(kiosk: Kiosk, traveler: Traveler) -> List<Point> {
-  shoulder = kiosk.shoulder(traveler)
-  radius = arc_radius(kiosk, traveler)
-  lifts =
-    [kiosk.top(), kiosk.bottom()].map(edge => (edge.y - shoulder.y).atan2(shoulder.x - edge.x))
-  (high, low) = (max(lifts[0], lifts[1]) + arc_overrun, min(lifts[0], lifts[1]) - arc_overrun)
+  Arc { center, radius } = Arc(kiosk, traveler)
+  edges = [kiosk.top(), kiosk.bottom()].filter(edge => edge != center)
+  lifts = edges.map(edge => (edge.y - center.y).atan2(center.x - edge.x))
+  (first, last) = (lifts[0], lifts[lifts.size - 1])
+  (high, low) = (max(first, last) + arc_overrun, min(first, last) - arc_overrun)
   [high, (high + low) / 2.0, low].map(lift => {
-    Point { x: shoulder.x - radius * lift.cos(), y: shoulder.y + radius * lift.sin() }
+    Point { x: center.x - radius * lift.cos(), y: center.y + radius * lift.sin() }
   })
 }
 
-// The shoulder, the elbow and the fingertip, stretching for the farther edge of the screen.
+// The shoulder, the bend and the fingertip, stretching for the farther edge of the screen.
 pub fn arm(kiosk: Kiosk, traveler: Traveler) -> List<Point> {
-  shoulder = kiosk.shoulder(traveler)
+  (shoulder, length) = (kiosk.shoulder(traveler), arm_length(kiosk, traveler))
   target = if examine(kiosk, traveler, :reach).end == :top { kiosk.top() } else { kiosk.bottom() }
-  distance = shoulder.distance_to(target)
-  length = arc_radius(kiosk, traveler)
-  span = min(length, distance)
-  fingertip = shoulder.toward(target, span / distance)
+  if edge_in_the_way(kiosk, traveler) is some(edge) {
+    bend = stretch(shoulder, edge, length)
+    return [shoulder, bend, stretch(bend, target, max(length - shoulder.distance_to(edge), 0.0))]
+  }
+
+  fingertip = stretch(shoulder, target, length)
+  span = min(length, shoulder.distance_to(target))
   middle = shoulder.toward(fingertip, 0.5)
-  sag = (length * length - span * span).sqrt() / 6.0
+  var sag = (length * length - span * span).sqrt() / 6.0
+
+  // An elbow sags no farther than the plane of the glass.
+  if kiosk.pose.sine > 0.0 { sag = min(sag, kiosk.pose.out(middle) / kiosk.pose.sine) }
   [shoulder, Point { x: middle.x, y: middle.y - sag }, fingertip]
+}
+
+fn stretch(from: Point, to: Point, length: F64) -> Point {
+  from.toward(to, min(length / from.distance_to(to), 1.0))
 }
 
 pub fn sight_lines(kiosk: Kiosk, traveler: Traveler) -> List<Point> {

@@ -30,9 +30,8 @@ test "the drawing agrees with the verdict, except within rounding of a limit" (s
 fn is_clear_cut(spare: Int?) -> Bool { spare is not some(-5..=5) }
 
 fn arc_covers_screen(kiosk: Kiosk, traveler: Traveler) -> Bool {
-  from = kiosk.shoulder(traveler)
-  radius = arc_radius(kiosk, traveler)
-  [kiosk.top(), kiosk.bottom()].all(edge => (edge.x - from.x).hypot(edge.y - from.y) <= radius)
+  Arc { center, radius } = Arc(kiosk, traveler)
+  [kiosk.top(), kiosk.bottom()].all(edge => (edge.x - center.x).hypot(edge.y - center.y) <= radius)
 }
 
 // Mirrors the light in the glass, and draws a ray from each end of that image through each edge.

@@ -1,6 +1,7 @@
 // The exact rules for reach, viewing angle and glare. They work in the screen's own frame, where
 // the touch area is a rectangle around the origin, however the screen is mounted.
 part proofs/glare
+part proofs/reach
 
 // No two things in a plan are 100 meters apart.
 pub type Offset = Int where -1_000_000 <= it <= 1_000_000
@@ -28,6 +29,11 @@ pub fn Area.farthest_corner(self, from: Place) -> Spot {
   Spot { across: @half_width, up: if from.up > 0 { -@half_height } else { @half_height } }
 }
 
+// How far up the glass the nearer of its top and bottom edges is.
+pub fn Area.nearer_edge(self, from: Place) -> Offset {
+  if from.up > 0 { @half_height } else { -@half_height }
+}
+
 // The square of the distance along the glass, from the point straight in front of a place.
 pub fn sideways_squared(from: Place, spot: Spot) -> Int {
   spot.across * spot.across + (spot.up - from.up) * (spot.up - from.up)
@@ -48,7 +54,9 @@ pub fn Area.can_touch(self, shoulder: Place, reach: Extent, spot: Spot) -> Bool 
   spec edge = if shoulder.up > 0 { @half_height } else { -@half_height }
   spec to_edge_squared = distance_squared(shoulder, Spot { across: 0, up: edge })
 
-  claim if shoulder.out >= 0 { result == (distance_squared(shoulder, spot) <= reach * reach) }
+  claim if shoulder.out >= 0 {
+    result == (distance_squared(shoulder, spot) <= reach * reach)
+  }
 
   // From behind the glass, the arm goes over the nearer edge. Its distance from that is seldom a
   // whole number, so these two hold it between the ones on either side.
@@ -59,12 +67,41 @@ pub fn Area.can_touch(self, shoulder: Place, reach: Extent, spot: Spot) -> Bool 
   }
 
   claim every whole: Size {
-    if shoulder.out < 0 and whole * whole >= to_edge_squared and unfolded_squared(whole, edge, spot) <= reach * reach {
+    if shoulder.out < 0
+        and whole * whole >= to_edge_squared
+        and unfolded_squared(whole, edge, spot) <= reach * reach {
       result
     }
   }
 
-  sideways_squared(shoulder, spot) + shoulder.out * shoulder.out <= reach * reach
+  if shoulder.out >= 0 {
+    return sideways_squared(shoulder, spot) + shoulder.out * shoulder.out <= reach * reach
+  }
+
+  bend = @nearer_edge(shoulder)
+  root_fits(
+    (shoulder.up - bend) * (shoulder.up - bend) + shoulder.out * shoulder.out,
+    (spot.up - bend).abs(),
+    reach * reach - spot.across * spot.across,
+  )
+}
+
+// Whether (√square + length)² <= budget. Squaring that again gets rid of the root.
+fn root_fits(square: Size, length: Size, budget: Int) -> Bool {
+  claim result == fits_twice_squared(square, length, budget)
+  claim every whole: Size {
+    whole_fits = (whole + length) * (whole + length) <= budget
+    if result {
+      whole_fits or whole * whole > square
+    } else {
+      not whole_fits or whole * whole < square
+    }
+  } by {
+    squaring_is_exact(square, length, budget, whole)
+  }
+
+  left = budget - square - length * length
+  left >= 0 and 4 * i128(square) * (length * length) <= i128(left) * left
 }
 
 // The sight lines that are within the limit form a cone, which meets the glass in a circle.
@@ -93,6 +130,14 @@ pub fn can_see(eye: Place, limit: Slope, spot: Spot) -> Bool {
 pub fn Area.is_in_reach(self, shoulder: Place, reach: Extent) -> Bool {
   claim result == every spot: Spot {
     if @has(spot) { @can_touch(shoulder, reach, spot) }
+  }
+
+  prove every spot: Spot {
+    if @has(spot) and shoulder.out < 0 and @can_touch(shoulder, reach, @farthest_corner(shoulder)) {
+      @can_touch(shoulder, reach, spot)
+    }
+  } by {
+    far_corner_is_hardest(self, shoulder, reach, spot)
   }
 
   @can_touch(shoulder, reach, @farthest_corner(shoulder))

@@ -8,6 +8,15 @@ test "reach is to the far corner, and a fingertip that just gets there counts" {
   }
 }
 
+test "from behind, reach is over the nearer edge, and a fingertip that just gets there counts" {
+  // That edge is hypot(168, 224) away, which is 280. With 200 of glass and 200 across, that's 520.
+  for up in [268, -268] {
+    expect area.is_in_reach(Place { up, out: -224 }, 520)
+    expect not area.is_in_reach(Place { up, out: -224 }, 519)
+    expect area.is_in_reach(Place { up, out: 224 }, 519)
+  }
+}
+
 test "the viewing angle is to the far corner, and the limit itself counts" {
   // The far corner is 200 across and 150 along, which makes 250.
   expect area.is_in_view(Place { up: 50, out: 250 }, slope_scale)

@@ -78,6 +78,10 @@ fn survey(plan: Plan, setting: Setting, traveler: Traveler) -> Survey {
   (normal_x, normal_y) = (tilt.cos(), tilt.sin())
   overhang = F64(plan.screen.height) / 2.0 * normal_y.abs()
   body_x = max(F64(plan.shelf.depth), overhang) + F64(traveler.gap)
+  rise = F64(traveler.eye_height - plan.shoulder_drop - setting.height)
+  is_behind = body_x * normal_x + rise * normal_y < 0.0
+  edge = F64(plan.screen.height) / if rise * normal_x > body_x * normal_y { 2.0 } else { -2.0 }
+  to_edge = (body_x + edge * normal_y).hypot(rise - edge * normal_x)
   var found = Survey {}
   for row in -100..=100 {
     along = F64(plan.screen.height * row) / 200.0
@@ -86,9 +90,14 @@ fn survey(plan: Plan, setting: Setting, traveler: Traveler) -> Survey {
     facing = to_eye_x * normal_x + to_eye_y * normal_y
     for column in -1..=1 {
       z = F64(plan.screen.width * column) / 2.0
-      arm = to_eye_x.hypot(to_eye_y - F64(plan.shoulder_drop)).hypot(z)
+      arm = if is_behind {
+        to_edge + (along - edge).abs()
+      } else {
+        to_eye_x.hypot(to_eye_y - F64(plan.shoulder_drop))
+      }
+
       angle = (facing / to_eye_x.hypot(to_eye_y).hypot(z)).clamp(-1.0, 1.0).acos()
-      found.farthest = max(found.farthest, arm)
+      found.farthest = max(found.farthest, arm.hypot(z))
       found.steepest = max(found.steepest, angle.to_degrees() * 100.0)
     }
 

@@ -2,7 +2,7 @@
 import ../frame { drawn, drawn_points, spread_out }
 import ../kiosk { Kiosk, Point }
 import ../plan { Traveler }
-import ../scene { arc_points, arc_radius, glare_ray, sight_lines }
+import ../scene { Arc, arc_points, glare_ray, sight_lines }
 import ../state
 import ../units { cm }
 import ../verdict { meets, suits }
@@ -51,6 +51,6 @@ view Lines(kiosk: Kiosk, traveler: Traveler, name_at: Point) {
 // It's drawn in two halves, since the whole may be over half a circle, and would then bend wrongly.
 fn arc_path(kiosk: Kiosk, traveler: Traveler) -> Text {
   points = arc_points(kiosk, traveler).map(it => drawn_points([it]))
-  radius = (arc_radius(kiosk, traveler) / F64(cm)).round_to(1)
+  radius = (Arc(kiosk, traveler).radius / F64(cm)).round_to(1)
   "M{points.join(" A{radius} {radius} 0 0 0 ")}"
 }

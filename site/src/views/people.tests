@@ -37,15 +37,24 @@ test "in front of a tall screen, the arc is still drawn around the shoulder" {
   }
 }
 
-test "every arc is drawn around its shoulder" (seed: u64) {
+// The nearer edge of the screen if the shoulder is behind it and the arm gets that far.
+fn swings_from(kiosk: Kiosk, traveler: Traveler) -> Point {
+  shoulder = kiosk.shoulder(traveler)
+  (top, bottom) = (kiosk.top(), kiosk.bottom())
+  edge = if shoulder.distance_to(top) < shoulder.distance_to(bottom) { top } else { bottom }
+  gets_there = shoulder.distance_to(edge).hypot(F64(kiosk.area.half_width)) < F64(traveler.reach)
+  if kiosk.pose.out(shoulder) < 0.0 and gets_there { edge } else { shoulder }
+}
+
+test "every arc is drawn around its shoulder, or the edge that its arm goes over" (seed: u64) {
   plan = each(likely_plan(seed), wide_plan(seed))
   kiosk = Kiosk(plan, plan.mount.settings()[0])
 
   // An arm that can't span half of the screen's width has no arc.
-  for traveler in plan.travelers.filter(it => arc_radius(kiosk, it) > F64(cm)) {
+  for traveler in plan.travelers.filter(it => Arc(kiosk, it).radius > F64(cm)) {
     for center in centers(arc_path(kiosk, traveler)) {
       // The picture is rounded to a millimeter, and a short arc magnifies that.
-      expect center.distance_to(drawn(kiosk.shoulder(traveler))) < 0.7
+      expect center.distance_to(drawn(swings_from(kiosk, traveler))) < 0.7
     }
   }
 }
