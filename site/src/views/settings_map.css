@@ -7,6 +7,7 @@ text { fill: var(--muted-foreground); font-size: 13px; text-anchor: middle; }
 .rule { fill: none; stroke: var(--border); }
 
 .zone { fill: var(--need); fill-opacity: 0.13; }
+.zone.need-room { fill-opacity: 0.45; }
 .shaded, .key-shaded { --shade: var(--suits-all); }
 .partial { --shade: var(--suits-some); }
 .shaded { fill: var(--shade); }
