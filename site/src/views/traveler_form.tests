@@ -1,4 +1,4 @@
-import test_tabs { BrowserTab, css }
+import test_tabs { BrowserTab, css, open_tab }
 import ../fixtures { at, fixed_at, sam, tia }
 import ../page_helpers { enter, open_with, saved_plan }
 
@@ -68,4 +68,23 @@ test "a name that only looks like another is told apart too" {
   tab = open_travelers()
   enter(tab, field("Tia", "Name"), "Sam\u{a0}")
   expect tab.texts(css(".margins strong")) == ["Sam", "Sam 2"]
+}
+
+fn warnings(tab: BrowserTab, name: Str) -> List<Text> {
+  tab.texts(css("[aria-label='{name}'] .warning"))
+}
+
+test "choosing Seated keeps the measurements, and warns of a standing height" {
+  tab = open_tab("/")
+  tab.click("Travelers")
+  tab.type(field("Jonas", "Posture"), "Seated")
+  expect warnings(tab, "Jonas")
+    == ["This looks like a standing height. Enter their eye height when seated."]
+  expect tab.count(css(".traveler .warning")) == 1
+  expect tab.value(field("Jonas", "Eye height (cm)")) == "182"
+  expect tab.texts(css(".answer h2")) == ["Mount it 105 cm high, tilted 20°"]
+  enter(tab, field("Jonas", "Eye height (cm)"), "140.01")
+  expect warnings(tab, "Jonas").size == 1
+  enter(tab, field("Jonas", "Eye height (cm)"), "140")
+  expect tab.count(css(".warning")) == 0
 }
