@@ -115,3 +115,9 @@ test "the examples' answers" {
   names = Example.all.map(it => list_names(left_out(it.plan(), suggest(it.plan()))))
   expect names == ["", "Jonas", "Maya", ""]
 }
+
+test "posture changes no answer" (seed: u64) {
+  plan = likely_plan(seed)
+  seated = Plan { ..plan, travelers: plan.travelers.map(it => Traveler { ..it, posture: :seated }) }
+  expect ratings(seated) == ratings(plan)
+}

@@ -1,6 +1,8 @@
 import test_tabs { BrowserTab, css, open_tab }
 import ../fixtures { at, fixed_at, sam, tia }
 import ../page_helpers { enter, open_with, saved_plan }
+import ../plan { Plan, Posture }
+import ../units { cm }
 
 with test_tabs
 
@@ -87,4 +89,22 @@ test "choosing Seated keeps the measurements, and warns of a standing height" {
   expect warnings(tab, "Jonas").size == 1
   enter(tab, field("Jonas", "Eye height (cm)"), "140")
   expect tab.count(css(".warning")) == 0
+}
+
+test "just those who are seated with eyes above 140 cm are warned of, in the form and the table" {
+  travelers = [60 * cm, 140 * cm, 140 * cm + 1, 230 * cm].flat_map(eye_height => {
+    Posture.all.map(posture => Traveler {
+      ..sam,
+      name: "{posture.name} {eye_height}",
+      posture,
+      eye_height,
+    })
+  })
+
+  tab = open_with(Plan { ..fixed_at(at(140, 0)), travelers })
+  tab.click(each("cm", "in"))
+  warned: List<Text> = ["seated 14001", "seated 23000"]
+  expect tab.texts(css(".margins tr:has(.warning) strong")) == warned
+  tab.click("Travelers")
+  expect travelers.map(it => it.name).filter(name => not warnings(tab, name).is_empty()) == warned
 }
