@@ -104,6 +104,11 @@ pub type Posture = standing | seated
 // shoulder, which is straight below the eyes.
 pub data Traveler { name: Text, posture: Posture, eye_height: EyeHeight, reach: Reach, gap: Gap }
 
+// Choosing Seated keeps the measurements, so the page warns of this. It changes no answer.
+pub fn Traveler.is_seated_at_standing_height(self) -> Bool {
+  @posture == :seated and @eye_height > 140 * cm
+}
+
 pub data Plan {
   screen: Screen,
   shelf: Shelf,

@@ -31,7 +31,12 @@ view Cell(person: Person, need: Need?) {
 
   match need {
     some(known) => <Margin finding={examine(state.kiosk, traveler, known)}/>
-    none => <strong class="person-{person.index % 6}">{person.name}</strong>
+    none => {
+      <strong class="person-{person.index % 6}">{person.name}</strong>
+      if traveler.is_seated_at_standing_height() {
+        <small class="warning">"Seated, but this looks like a standing height"</small>
+      }
+    }
   }
 }
 

@@ -63,6 +63,11 @@ view TravelerFields(index: Int, traveler: Traveler) {
       limits={plan.gap_limits}
       on.enter={state.change(it => it.travelers[index].gap = value)}
     />
+    if traveler.is_seated_at_standing_height() {
+      <p class="alert warning whole-row" role="alert">
+        "This looks like a standing height. Enter their eye height when seated."
+      </p>
+    }
   </fieldset>
 }
 
