@@ -1,5 +1,8 @@
+import json
 import test_tabs { BrowserTab, css, open_blank_tab, wait }
-import ./page_helpers { enter }
+import ./fixtures { at, fixed_at }
+import ./page_helpers { enter, saved_plan }
+import ./plan { Plan }
 
 with test_tabs
 
@@ -32,4 +35,38 @@ test "plans that read the same are told apart by when they were set aside" {
     "Set aside Mar 1, 2027, 6:00:20 PM",
     "Set aside Mar 1, 2027, 6:00:00 PM",
   ]
+}
+
+const plans = List.filled_by(4, i => fixed_at(at(140 + i, 0)))
+
+// The first two are stored as they were before there were dates, and the third is open.
+fn open_with_undated() -> BrowserTab {
+  tab = open_blank_tab()
+  tab.store(:local, "earlier_plans", json.encode(plans[..2]))
+  tab.store(:local, "plan", json.encode(plans[2]))
+  tab.visit("/")
+  tab
+}
+
+fn open_link(tab: BrowserTab, plan: Plan) { tab.visit("/#plan={json.encode(plan)}") }
+
+fn stored_plans(tab: BrowserTab) -> List<Plan> {
+  json.try_decode<List<Plan>>(tab.stored(:local, "earlier_plans") else "") else panic("unreadable")
+}
+
+test "a plan keeps its first date, or its lack of one, however often it's set aside" {
+  tab = open_with_undated()
+  open_link(tab, plans[3])
+  dates = listed(tab, "small")
+  expect dates.size == 1 and dates[0].starts_with("Set aside Mar 1, 2027, 9:00")
+
+  // The last plan goes into the list a day later, and then one that's there is set aside again.
+  wait(24h)
+  open_link(tab, plans[each(0..3)])
+  wait(24h)
+  open_link(tab, plans[3])
+  tab.reload()
+  [newest, first] = listed(tab, "small") else panic("two plans have dates")
+  expect newest.starts_with("Set aside Mar 2, 2027, 9:00") and first == dates[0]
+  expect stored_plans(tab) == plans and saved_plan(tab) == plans[3]
 }
