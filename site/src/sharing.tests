@@ -42,6 +42,6 @@ test "the plan that a link replaced can be brought back once the link's tab is c
   expect own.value("Width (cm)") == "40"
   expect own.is_visible("Earlier plans")
   own.click("Earlier plans")
-  own.click("Plan 1: 31 × 20 cm, 2 travelers")
+  own.click(css("[role=menuitem] span", text: "Plan 1: 31 × 20 cm, 2 travelers"))
   expect own.value("Width (cm)") == "31"
 }

@@ -1,6 +1,7 @@
 // What the page knows, and the ways to change it.
 import storage
 import extra/undo
+import ./earlier { Earlier, add_earlier }
 import ./examples { Example }
 import ./kiosk { Kiosk }
 import ./plan { Light, LightDistance, Plan, Setting }
@@ -21,7 +22,7 @@ live saved_plan = storage.slot(
 
 // The plans that others were opened over, oldest first. Undo can't be left to keep them, since it
 // only lasts until its tab is closed or reloaded.
-live replaced = storage.slot("earlier_plans", List<Plan>())
+live replaced = storage.slot("earlier_plans", List<Earlier>())
 
 live uses_inches = storage.slot("uses_inches", false)
 
@@ -70,7 +71,8 @@ pub fn open(opened: Plan) {
 // An example that hasn't been changed is already in a menu.
 fn set_aside(earlier: Plan) {
   if Example.all.any(example => example.plan() == earlier) { return }
-  @replaced.change(plans => if not plans.has(earlier) { plans.push(earlier) })
+  now = Clock.now()
+  @replaced.change(all => add_earlier(edit all, earlier, now))
 }
 
 pub fn drag_light(distance: LightDistance) { @held_light = distance }

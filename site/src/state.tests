@@ -23,12 +23,12 @@ fn open_another(tab: BrowserTab, opening: Opening, linked: Plan) {
 fn plans_on_offer(tab: BrowserTab) -> List<Plan> {
   if not tab.is_visible(role(:button, "Earlier plans")) { return [] }
   tab.click("Earlier plans")
-  titles = tab.texts(css("[role=menuitem]"))
+  titles = tab.texts(css("[role=menuitem] span"))
   tab.press("escape")
   var plans = List<Plan>()
   for title in titles {
     tab.click("Earlier plans")
-    tab.click(title)
+    tab.click(css("[role=menuitem] span", text: title))
     plans.push(saved_plan(tab))
   }
 

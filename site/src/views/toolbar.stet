@@ -1,5 +1,6 @@
 // The buttons at the top of the page.
 import icons { Icon }
+import locale
 import widgets/menus
 import ../examples { Example }
 import ../sharing
@@ -52,8 +53,13 @@ view EarlierPlans() {
   <menus.Menu>
     view label() { "Earlier plans" <Icon name={icons.chevron_down}/> }
     for i, earlier in reverse state.earlier_plans key i {
-      <menus.MenuItem on.click={state.open(earlier)}>
-        "Plan {i + 1}: {describe_plan(earlier, state.unit)}"
+      <menus.MenuItem on.click={state.open(earlier.plan.value)}>
+        <div>
+          <span>"Plan {i + 1}: {describe_plan(earlier.plan.value, state.unit)}"</span>
+          if earlier.set_aside_at is some(moment) {
+            <small class="muted">"Set aside {locale.date_time(moment, time_style: :medium)}"</small>
+          }
+        </div>
       </menus.MenuItem>
     }
   </menus.Menu>
