@@ -1,8 +1,9 @@
 import json
-import test_tabs { BrowserTab, css, open_blank_tab, wait }
+import test_tabs { BrowserTab, css, open_blank_tab, open_tab, wait }
 import ./fixtures { at, fixed_at }
 import ./page_helpers { enter, saved_plan }
 import ./plan { Plan }
+import ./units { cm }
 
 with test_tabs
 
@@ -69,4 +70,25 @@ test "a plan keeps its first date, or its lack of one, however often it's set as
   [newest, first] = listed(tab, "small") else panic("two plans have dates")
   expect newest.starts_with("Set aside Mar 2, 2027, 9:00") and first == dates[0]
   expect stored_plans(tab) == plans and saved_plan(tab) == plans[3]
+}
+
+fn start_to_remove(tab: BrowserTab, number: Int) {
+  tab.click("Earlier plans")
+  tab.click("Remove plan {number}")
+}
+
+test "an earlier plan is removed after asking, and stays gone" {
+  tab = open_tab("/")
+  for depth in 30..=32 { set_aside_shelf(tab, depth) }
+  start_to_remove(tab, 2)
+  expect tab.has_text(css("dialog"), "Remove plan 2?")
+  expect tab.has_text(css("dialog"), "34 × 27 cm, 3 travelers. Set aside Mar 1, 2027, 9:00")
+  tab.click("Cancel")
+  expect listed(tab, "small").size == 3
+  start_to_remove(tab, 2)
+  tab.click("Remove")
+  tab.reload()
+  expect listed(tab, "small").size == 2
+  expect stored_plans(tab).map(it => it.shelf.depth) == [30 * cm, 32 * cm]
+  expect tab.value("Shelf depth (cm)") == "22"
 }
