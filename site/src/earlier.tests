@@ -92,3 +92,57 @@ test "an earlier plan is removed after asking, and stays gone" {
   expect stored_plans(tab).map(it => it.shelf.depth) == [30 * cm, 32 * cm]
   expect tab.value("Shelf depth (cm)") == "22"
 }
+
+// Opens the menu, goes down it to that plan's Remove, and picks it.
+fn start_to_remove_by_keys(tab: BrowserTab, number: Int) {
+  tab.press_in("Earlier plans", "down")
+  for _ in 0..8 {
+    if not tab.is_focused("Remove plan {number}") { tab.press("down") }
+  }
+
+  tab.press("enter")
+}
+
+test "the keyboard removes any one plan, dated or not, and touches nothing else" {
+  tab = open_with_undated()
+  open_link(tab, plans[3])
+
+  // The open plan is in the list too.
+  open_link(tab, plans[1])
+  dates = listed(tab, "small")
+  index = each(0..4)
+  start_to_remove_by_keys(tab, index + 1)
+  tab.press("escape")
+  expect stored_plans(tab) == plans and tab.is_focused("Earlier plans")
+  start_to_remove_by_keys(tab, index + 1)
+  if not tab.is_focused("Remove") { tab.press("tab") }
+  tab.press("enter")
+  expect tab.is_focused("Earlier plans")
+  tab.reload()
+  expect stored_plans(tab) == plans[..index] + plans[index + 1..] and saved_plan(tab) == plans[1]
+  expect listed(tab, "small") == if index < 2 { dates } else { [dates[index - 2]] }
+}
+
+test "the plan that was asked about goes, whatever another tab does meanwhile" {
+  tab = open_with_undated()
+  other = open_tab("/")
+  start_to_remove(tab, 2)
+  open_link(other, plans[3])
+  number = each(1, 2, 3)
+  start_to_remove(other, number)
+  other.click("Remove")
+  tab.click("Remove")
+  expect stored_plans(tab) == plans[..3].filter(it => it != plans[1] and it != plans[number - 1])
+  expect listed(other, "span").size == stored_plans(tab).size
+}
+
+test "the menu goes with the last plan, and the focus stays in the toolbar" {
+  tab = open_with_undated()
+  for _ in 0..2 {
+    start_to_remove(tab, 1)
+    tab.click("Remove")
+  }
+
+  expect not tab.is_visible("Earlier plans") and tab.is_focused(css(".masthead .row"))
+  expect stored_plans(tab).is_empty() and tab.stored(:local, "earlier_plans.replaced") is none
+}
