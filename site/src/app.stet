@@ -1,3 +1,4 @@
+import widgets/dialog
 import widgets/toasts
 import widgets/tooltips
 import ./state
@@ -7,6 +8,9 @@ import ./views/margins { Margins }
 import ./views/settings_map { SettingsMap }
 import ./views/side_view { SideView }
 import ./views/toolbar { Toolbar }
+
+// An earlier plan is only removed after asking.
+claim before state.forget(_) { dialog.confirm returned true }
 
 view Page() {
   <div class="page">
@@ -39,6 +43,7 @@ view Page() {
     </main>
     <Inputs/>
   </div>
+  <dialog.ConfirmDialog/>
   <toasts.ToastList/>
   <tooltips.Tooltips/>
 }

@@ -19,3 +19,10 @@ pub fn add_earlier(edit all: List<Earlier>, plan: Plan, now: Moment) {
     all.push(Earlier { plan: Flat(plan), set_aside_at: now })
   }
 }
+
+// It goes by the plan and not its place, which another tab may have changed.
+pub fn remove_earlier(edit all: List<Earlier>, plan: Plan) {
+  claim all == (old all).filter(it => it.plan.value != plan)
+
+  all.retain(it => it.plan.value != plan)
+}

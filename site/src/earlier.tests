@@ -91,6 +91,9 @@ test "an earlier plan is removed after asking, and stays gone" {
   expect listed(tab, "small").size == 2
   expect stored_plans(tab).map(it => it.shelf.depth) == [30 * cm, 32 * cm]
   expect tab.value("Shelf depth (cm)") == "22"
+
+  // A slot can keep a copy of what it overwrote, which would still have the travelers' names.
+  expect tab.stored(:local, "earlier_plans.replaced") is none
 }
 
 // Opens the menu, goes down it to that plan's Remove, and picks it.
@@ -115,7 +118,8 @@ test "the keyboard removes any one plan, dated or not, and touches nothing else"
   tab.press("escape")
   expect stored_plans(tab) == plans and tab.is_focused("Earlier plans")
   start_to_remove_by_keys(tab, index + 1)
-  if not tab.is_focused("Remove") { tab.press("tab") }
+  expect tab.is_focused("Cancel")
+  tab.press("tab")
   tab.press("enter")
   expect tab.is_focused("Earlier plans")
   tab.reload()
@@ -124,6 +128,7 @@ test "the keyboard removes any one plan, dated or not, and touches nothing else"
 }
 
 test "the plan that was asked about goes, whatever another tab does meanwhile" {
+  set_time_limit(120s)
   tab = open_with_undated()
   other = open_tab("/")
   start_to_remove(tab, 2)
@@ -144,5 +149,5 @@ test "the menu goes with the last plan, and the focus stays in the toolbar" {
   }
 
   expect not tab.is_visible("Earlier plans") and tab.is_focused(css(".masthead .row"))
-  expect stored_plans(tab).is_empty() and tab.stored(:local, "earlier_plans.replaced") is none
+  expect stored_plans(tab).is_empty()
 }

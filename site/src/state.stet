@@ -1,7 +1,7 @@
 // What the page knows, and the ways to change it.
 import storage
 import extra/undo
-import ./earlier { Earlier, add_earlier }
+import ./earlier { Earlier, add_earlier, remove_earlier }
 import ./examples { Example }
 import ./kiosk { Kiosk }
 import ./plan { Light, LightDistance, Plan, Setting }
@@ -74,6 +74,8 @@ fn set_aside(earlier: Plan) {
   now = Clock.now()
   @replaced.change(all => add_earlier(edit all, earlier, now))
 }
+
+pub fn forget(earlier: Plan) { @replaced.change(all => remove_earlier(edit all, earlier)) }
 
 pub fn drag_light(distance: LightDistance) { @held_light = distance }
 pub fn put_light_back() { @held_light = none }

@@ -1,15 +1,15 @@
 // The buttons at the top of the page.
 import icons { Icon }
-import locale
 import widgets/menus
 import ../examples { Example }
 import ../sharing
 import ../state
 import ../units { Unit }
-import ../wording { describe_plan }
+import ./earlier_plans { EarlierPlans }
 
 pub view Toolbar() {
-  <div class="row screen-only">
+  // It takes the focus if the menu of earlier plans goes.
+  <div class="row screen-only" tabindex="-1">
     <button
       class="ghost icon"
       aria-label="Undo"
@@ -47,20 +47,4 @@ pub view Toolbar() {
       <span class="wide-only">"Copy link"</span>
     </button>
   </div>
-}
-
-view EarlierPlans() {
-  <menus.Menu>
-    view label() { "Earlier plans" <Icon name={icons.chevron_down}/> }
-    for i, earlier in reverse state.earlier_plans key i {
-      <menus.MenuItem on.click={state.open(earlier.plan.value)}>
-        <div>
-          <span>"Plan {i + 1}: {describe_plan(earlier.plan.value, state.unit)}"</span>
-          if earlier.set_aside_at is some(moment) {
-            <small class="muted">"Set aside {locale.date_time(moment, time_style: :medium)}"</small>
-          }
-        </div>
-      </menus.MenuItem>
-    }
-  </menus.Menu>
 }
