@@ -14,7 +14,11 @@ pub fn describe_plan(plan: Plan, unit: Unit) -> Text {
   "{size}, {plan.travelers.size.with_noun("traveler", "travelers")}"
 }
 
-pub fn list_names(travelers: [Traveler]) -> Text { join_with_and(travelers.map(it => it.name)) }
+pub fn list_names(travelers: [Traveler]) -> Text {
+  claim every traveler in travelers { result.contains(traveler.name) }
+
+  join_with_and(travelers.map(it => it.name))
+}
 
 pub fn describe_shading(without: [Traveler]) -> Text {
   if without.is_empty() { "everyone" } else { "everyone but {list_names(without)}" }

@@ -1,7 +1,7 @@
-import test_tabs { css }
-import ../fixtures { simple }
-import ../page_helpers { open_with }
-import ../plan { Mount, Plan }
+import test_tabs { css, open_tab }
+import ../fixtures { at, fixed_at, sam, simple }
+import ../page_helpers { enter, open_with }
+import ../plan { Mount, Plan, Traveler, max_travelers }
 import ../units { cm, degree }
 
 with test_tabs
@@ -50,4 +50,28 @@ test "a hole or a tilt stop that's listed twice counts once" {
   mount = Mount { holes: [120 * cm, 120 * cm], stops: [0, 17 * degree, 0] }
   tab = open_with(Plan { ..simple, mount })
   expect tab.texts(css(".answer p"))[0].ends_with(" at 1 of the mount's 2 settings.")
+}
+
+test "five travelers who are left out are all named" {
+  set_time_limit(120s)
+  tab = open_tab("/")
+  enter(tab, "Hole heights (cm)", "220")
+  enter(tab, "Tilt stops (°)", "0")
+  tab.click("Travelers")
+  for kind in ["Wheelchair user", "Short adult"] {
+    tab.click("Add a traveler")
+    tab.click(css("[role=menuitem]", text: kind))
+  }
+
+  expect tab.texts(css(".answer strong"))
+    == ["It leaves out Maya, Lin, Jonas, Wheelchair user and Short adult."]
+}
+
+test "so are twelve, in the answer and beside the sliders" {
+  set_time_limit(120s)
+  travelers = List.filled_by(max_travelers, i => Traveler { ..sam, name: "{i + 1}" })
+  tab = open_with(Plan { ..fixed_at(at(140, 0)), travelers })
+  names = "1, 2, 3, 4, 5, 6, 7, 8, 9, 10, 11 and 12"
+  expect tab.texts(css(".answer strong")) == ["It leaves out {names}."]
+  expect tab.texts(css(".badge")) == ["Leaves out {names}"]
 }
