@@ -108,3 +108,21 @@ test "just those who are seated with eyes above 140 cm are warned of, in the for
   tab.click("Travelers")
   expect travelers.map(it => it.name).filter(name => not warnings(tab, name).is_empty()) == warned
 }
+
+test "without Lin, the hall has the same answer" {
+  tab = open_tab("/")
+  tab.click("Travelers")
+  tab.click("Remove Lin")
+  expect tab.texts(css(".margins strong")) == ["Maya", "Jonas"]
+  expect tab.texts(css(".answer h2")) == ["Mount it 105 cm high, tilted 20°"]
+  expect tab.has_text(css(".answer p"), " at 3 of the mount's 45 settings.")
+}
+
+test "Remove takes away just the traveler that it names, wherever they're listed" {
+  travelers: List<Traveler> = [sam, tia, Traveler { ..sam, name: "Uma" }]
+  tab = open_with(Plan { ..fixed_at(at(140, 0)), travelers })
+  tab.click("Travelers")
+  name = travelers[each(0..3)].name
+  tab.click("Remove {name}")
+  expect saved_plan(tab).travelers == travelers.filter(it => it.name != name)
+}
