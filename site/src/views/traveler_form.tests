@@ -126,3 +126,25 @@ test "Remove takes away just the traveler that it names, wherever they're listed
   tab.click("Remove {name}")
   expect saved_plan(tab).travelers == travelers.filter(it => it.name != name)
 }
+
+test "a traveler is added with the figures of the kind that was chosen" {
+  set_time_limit(120s)
+  kinds: List<(Text, Posture, List<Text>)> = [
+    ("Wheelchair user", :seated, ["118", "66", "25"]),
+    ("Tall adult", :standing, ["178", "84", "20"]),
+    ("Short adult", :standing, ["140", "63", "15"]),
+    ("Average adult", :standing, ["160", "74", "18"]),
+    ("Child", :standing, ["122", "56", "12"]),
+  ]
+
+  expect kinds.size == Build.all.size
+  tab = open_tab("/")
+  tab.click("Travelers")
+  for (name, posture, figures) in kinds {
+    tab.click("Add a traveler")
+    tab.click(css("[role=menuitem]", text: name))
+    expect tab.value(field(name, "Posture")) == posture.name
+    expect ["Eye height (cm)", "Reach (cm)", "Gap (cm)"].map(it => tab.value(field(name, it)))
+      == figures
+  }
+}
