@@ -18,18 +18,13 @@ proof fn squaring_is_exact(square: Int, length: Int, budget: Int, whole: Int) {
   claim if whole_fits and whole * whole >= square { fits }
 
   (left, cross) = (budget - square - length * length, 2 * whole * length)
-  prove cross * cross == 4 * (whole * whole) * (length * length)
   if left >= 0 { squares_keep_order(cross, left) }
-  products_keep_order(whole * whole, square, length * length)
-  products_keep_order(square, whole * whole, length * length)
 }
 
 proof fn shorter_path_fits(square: Int, near: Int, far: Int, more: Int, less: Int) {
   require square >= 0, 0 <= near <= far, less <= more
   claim if fits_twice_squared(square, far, less) { fits_twice_squared(square, near, more) }
 
-  squares_keep_order(near, far)
-  products_keep_order(near * near, far * far, square)
   left = less - square - far * far
   if left >= 0 { squares_keep_order(left, more - square - near * near) }
 }
@@ -41,7 +36,6 @@ proof fn far_corner_is_hardest(area: Area, shoulder: Place, reach: Extent, spot:
   claim if area.can_touch(shoulder, reach, corner) { area.can_touch(shoulder, reach, spot) }
 
   edge = area.nearer_edge(shoulder)
-  squares_keep_order(spot.across.abs(), corner.across)
   shorter_path_fits(
     (shoulder.up - edge) * (shoulder.up - edge) + shoulder.out * shoulder.out,
     (spot.up - edge).abs(),
@@ -54,9 +48,4 @@ proof fn far_corner_is_hardest(area: Area, shoulder: Place, reach: Extent, spot:
 proof fn squares_keep_order(a: Int, b: Int) {
   require a >= 0, b >= 0
   claim (a <= b) == (a * a <= b * b)
-}
-
-proof fn products_keep_order(a: Int, b: Int, factor: Int) {
-  require factor >= 0
-  claim if a <= b { 4 * a * factor <= 4 * b * factor }
 }
