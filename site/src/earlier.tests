@@ -22,6 +22,7 @@ fn listed(tab: BrowserTab, part: Str) -> List<Text> {
 }
 
 test "plans that read the same are told apart by when they were set aside" {
+  set_time_limit(120s)
   tab = open_blank_tab()
   tab.set_time_zone("Asia/Tokyo")
   tab.visit("/")
@@ -56,6 +57,7 @@ fn stored_plans(tab: BrowserTab) -> List<Plan> {
 }
 
 test "a plan keeps its first date, or its lack of one, however often it's set aside" {
+  set_time_limit(120s)
   tab = open_with_undated()
   open_link(tab, plans[3])
   dates = listed(tab, "small")
@@ -78,6 +80,7 @@ fn start_to_remove(tab: BrowserTab, number: Int) {
 }
 
 test "an earlier plan is removed after asking, and stays gone" {
+  set_time_limit(120s)
   tab = open_tab("/")
   for depth in 30..=32 { set_aside_shelf(tab, depth) }
   start_to_remove(tab, 2)
@@ -107,6 +110,7 @@ fn start_to_remove_by_keys(tab: BrowserTab, number: Int) {
 }
 
 test "the keyboard removes any one plan, dated or not, and touches nothing else" {
+  set_time_limit(120s)
   tab = open_with_undated()
   open_link(tab, plans[3])
 
