@@ -1,5 +1,6 @@
 // Plans that the tests share.
 import random
+import ./examples { Example }
 import ./kiosk { Point }
 import ./plan { Light, Mount, Plan, Screen, Setting, Shelf, Traveler }
 import ./units { Limits, cm, degree }
@@ -127,3 +128,26 @@ pub fn encloses(outline: [Point], point: Point) -> Bool {
 pub fn fixed_at(setting: Setting) -> Plan {
   Plan { ..simple, mount: Mount { holes: [setting.height], stops: [setting.tilt] } }
 }
+
+pub const hall = Example.check_in_hall.plan()
+pub const far_light = Plan { ..hall, light: Light { ..hall.light, distance: 180 * cm } }
+
+// Only one whole depth of shelf makes this pass.
+pub const narrow_view = Plan {
+  ..hall,
+  shelf: Shelf { ..hall.shelf, depth: 36 * cm },
+  light: Light { ..hall.light, distance: 100 * cm },
+  view_limit: 42 * degree,
+}
+
+// The light is behind the kiosk, and nowhere near the screen.
+pub const near_light = Plan {
+  ..hall,
+  screen: Screen { ..hall.screen, height: 50 * cm },
+  mount: Mount { holes: [180 * cm], stops: [0] },
+  light: Light { ..hall.light, distance: -100 * cm, height: 200 * cm },
+  view_limit: 70 * degree,
+  travelers: [hall.travelers[2]],
+}
+
+pub const too_high = Plan { ..hall, mount: Mount { holes: [220 * cm], stops: [0] } }

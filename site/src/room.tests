@@ -1,15 +1,12 @@
 // A screen has to fit between the floor and the light.
 import test_tabs { css }
-import ./examples { Example }
-import ./fixtures { at }
+import ./fixtures { at, hall, near_light }
 import ./page_helpers { enter, open_with }
 import ./plan { Light, Mount, Plan, Screen, Setting, Shelf, Traveler }
 import ./suggestion { suggest }
 import ./survey { Survey }
 import ./units { cm, degree }
 import ./verdict { left_out, passes }
-
-const hall = Example.check_in_hall.plan()
 
 // At 20°, its bottom edge is 35 cm × cos 20° below the hole, which is 32.89 cm.
 const near_floor = Plan {
@@ -19,16 +16,6 @@ const near_floor = Plan {
   mount: Mount { holes: [30 * cm], stops: [20 * degree, 38 * degree] },
   view_limit: 70 * degree,
   travelers: [Traveler { ..hall.travelers[0], eye_height: 90 * cm, reach: 85 * cm, gap: 30 * cm }],
-}
-
-// The light is behind the kiosk, and nowhere near the screen.
-const near_light = Plan {
-  ..hall,
-  screen: Screen { ..hall.screen, height: 50 * cm },
-  mount: Mount { holes: [180 * cm], stops: [0] },
-  light: Light { ..hall.light, distance: -100 * cm, height: 200 * cm },
-  view_limit: 70 * degree,
-  travelers: [hall.travelers[2]],
 }
 
 test "a screen that's into the floor isn't suggested" with test_tabs {
