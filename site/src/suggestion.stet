@@ -81,7 +81,7 @@ fn tightest(plan: Plan, setting: Setting) -> Int {
   plan.travelers.map(it => tightest_for(kiosk, it)).min() else panic("a plan has a traveler")
 }
 
-fn tightest_for(kiosk: Kiosk, traveler: Traveler) -> Int {
+pub fn tightest_for(kiosk: Kiosk, traveler: Traveler) -> Int {
   claim every need: Need {
     if examine(kiosk, traveler, need).spare is some(spare) { result <= spare }
   }
