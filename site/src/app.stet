@@ -8,6 +8,7 @@ import ./views/margins { Margins }
 import ./views/settings_map { SettingsMap }
 import ./views/side_view { SideView }
 import ./views/toolbar { Toolbar }
+import ./views/ways_panel { WaysPanel }
 
 // An earlier plan is only removed after asking.
 claim before state.forget(_) { dialog.confirm returned true }
@@ -30,6 +31,7 @@ view Page() {
         </p>
       }
       <Answer/>
+      <WaysPanel/>
       <a class="button jump" href="#measurements">"Enter your measurements ↓"</a>
       <div class="pictures">
         <SideView/>

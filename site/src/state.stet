@@ -1,14 +1,18 @@
 // What the page knows, and the ways to change it.
 import storage
+import worker
 import extra/undo
 import ./earlier { Earlier, add_earlier, remove_earlier }
 import ./examples { Example }
 import ./kiosk { Kiosk }
 import ./plan { Light, LightDistance, Plan, Setting }
+import ./remedy { Part, with_figure }
 import ./roster { read_plan }
 import ./suggestion { suggest }
 import ./survey { Survey }
 import ./units { Unit }
+import ./verdict { passes }
+import ./ways { Ways, find_ways }
 
 var history = undo.History<Plan>.new()
 
@@ -53,6 +57,32 @@ pub live shown = if @trial is some(trial) and @survey.bounds.has(trial) {
 }
 
 pub live kiosk = Kiosk(@plan, @shown)
+
+pub live has_passing_setting = passes(@plan, @suggested)
+
+var last_found: Ways? = none
+
+// It's none while they're being looked for, so that old ones can't be shown or applied.
+pub live ways: Ways? = match @last_found {
+  some(found) if found.plan == @plan and found.unit == @unit and @held_light is none => found
+  else => none
+}
+
+// A large plan takes seconds, so this is done on another core if the page can start a worker.
+task look_for_ways {
+  run while not @has_passing_setting and @held_light is none and @ways is none
+  restart on @plan, @unit
+
+  (asked, asked_unit) = (copy @plan, @unit)
+  found = await worker.run(() => find_ways(asked, asked_unit))
+  @last_found = found else find_ways(asked, asked_unit)
+}
+
+pub fn apply_remedy(part: Part) {
+  remedy = @ways?.remedies.get(part) else return
+  save(with_figure(@plan, part, remedy.figure))
+  end_trial()
+}
 
 pub fn set_unit(chosen: Unit) { @uses_inches.set(chosen == :inches) }
 

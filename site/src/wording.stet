@@ -2,6 +2,7 @@
 import ./findings { End, Finding, examine }
 import ./kiosk { Kiosk }
 import ./plan { Plan, Setting, Traveler }
+import ./remedy { Part, figures_to_try }
 import ./units { Unit }
 import ./verdict { Need }
 
@@ -45,6 +46,15 @@ pub fn describe_finding(finding: Finding, unit: Unit) -> Text {
   "{amount} {outcome(finding.need, finding.is_met(), finding.end)}"
 }
 
+// The margin that has the least to spare, and whose it is.
+pub fn describe_tightest(plan: Plan, setting: Setting, unit: Unit) -> Text {
+  kiosk = Kiosk(plan, setting)
+  all = plan.travelers.flat_map(it => Need.all.map(need => (it.name, examine(kiosk, it, need))))
+  (name, finding) = all.min_by(it => (it.1.spare is none, it.1.spare else 0))
+    else panic("a plan has a traveler")
+  "{describe_finding(finding, unit)} ({name}, {finding.need.label.lower_ascii()})"
+}
+
 table outcome(need: Need, is_met: Bool, end: End) -> Str {
   :reach or :sight | true  | _       => "to spare"
   _                | true  | _       => "clear"
@@ -85,4 +95,22 @@ pub fn list_troubles(kiosk: Kiosk, travelers: [Traveler], unit: Unit) -> List<Te
   }
 
   sentences
+}
+
+pub table name_of_figure(part: Part) -> Str {
+  :shelf      => "depth"
+  :touch_area => "height"
+  :light      => "distance"
+}
+
+// Gives the range that was tried, for a part where no figure works.
+pub fn describe_tried(plan: Plan, part: Part, unit: Unit) -> Text {
+  noun = name_of_figure(part)
+  match figures_to_try(plan, part, unit).map(it => unit.show(it)) {
+    [] if part == :shelf => "There's no shelf to make shallower."
+    [] => "There's no smaller {noun} to try."
+    [only] => "A {noun} of {only} doesn't help, and there's no other to try."
+    [low, .., high] if part == :light => "No {noun} from {low} to {high} helps."
+    [low, .., high] => "No {noun} from {high} down to {low} helps."
+  }
 }

@@ -1,0 +1,158 @@
+import test_tabs { BrowserTab, css, open_tab, wait }
+import ../examples { Example }
+import ../fixtures { far_light, hall, narrow_view, near_light }
+import ../page_helpers { enter, open_with, saved_plan }
+import ../plan { Plan, Shelf }
+import ../units { cm }
+
+with test_tabs
+
+const apply_shelf = "Apply: A shallower shelf"
+const apply_touch_area = "Apply: A shorter touch area"
+const apply_light = "Apply: The light moved"
+
+// What the page says about one way, once they've arrived.
+fn way(tab: BrowserTab, name: Str) -> Text {
+  wait(1s)
+  tab.texts(css(".way-{name} p")).join(" ")
+}
+
+fn answer(tab: BrowserTab) -> Text { tab.texts(css(".answer h2")).join("") }
+
+const deep_shelf_way = "Change its depth from 36 cm to 29 cm, and mount the screen 110 cm high, "
+  + "tilted 10°. Tightest margin: 0.5 cm to spare (Maya, reach)."
+
+test "a deep shelf can be made shallower, and nothing else helps" {
+  tab = open_tab("/")
+  tab.click("Examples")
+  tab.click("A deep bag shelf")
+  expect tab.texts(css(".answer p"))
+    == ["The closest is 115 cm high, tilted 10°. It leaves out Maya."]
+  expect way(tab, "shelf") == deep_shelf_way
+  expect way(tab, "touch_area") == "No height from 26 cm down to 14 cm helps."
+  expect way(tab, "light") == "No distance from -110 cm to 290 cm helps."
+  expect tab.texts(css(".ways h3"))
+    == ["A shallower shelf", "A shorter touch area", "The light moved"]
+}
+
+test "Apply makes that change alone, and one Undo brings back the same ways" {
+  tab = open_with(Example.bag_shelf.plan())
+  wait(1s)
+  tab.click(apply_shelf)
+  expect tab.value("Shelf depth (cm)") == "29" and answer(tab) == "Mount it 110 cm high, tilted 10°"
+  expect tab.has_text(css(".answer p"), " at 1 of the mount's 45 settings.")
+  expect saved_plan(tab) == Plan { ..hall, shelf: Shelf { ..hall.shelf, depth: 29 * cm } }
+  wait(1s)
+  expect tab.count(css(".ways")) == 0
+  tab.click("Undo")
+  expect tab.value("Shelf depth (cm)") == "36" and tab.is_disabled("Undo")
+  expect way(tab, "shelf") == deep_shelf_way
+}
+
+test "in inches the shelf goes to a half inch" {
+  tab = open_with(Example.bag_shelf.plan())
+  wait(1s)
+  tab.click("in")
+  expect way(tab, "shelf").starts_with(
+    "Change its depth from 14.17 in to 11.5 in, and mount the screen 43.31 in high, tilted 10°."
+  )
+  expect way(tab, "light") == "No distance from -40 in to 112 in helps."
+  tab.click(apply_shelf)
+  expect tab.value("Shelf depth (in)") == "11.5"
+  expect answer(tab) == "Mount it 43.31 in high, tilted 10°"
+}
+
+test "a mount with few holes needs a shallower shelf" {
+  tab = open_with(Example.coarse_mount.plan())
+  expect way(tab, "shelf")
+    == "Change its depth from 22 cm to 14 cm, and mount the screen 95 cm high, tilted 30°. "
+      + "Tightest margin: 0.1 cm to spare (Jonas, reach)."
+  expect way(tab, "touch_area").starts_with("No ") and way(tab, "light").starts_with("No ")
+}
+
+test "the hall has no ways until its light is moved, and then has two" {
+  tab = open_tab("/")
+  wait(1s)
+  expect tab.count(css(".ways")) == 0
+  enter(tab, "Distance (cm)", "180")
+  expect way(tab, "shelf") == "No depth from 21 cm down to 0 cm helps."
+  expect way(tab, "touch_area")
+    == "Change its height from 27 cm to 24 cm, and mount the screen 115 cm high, tilted 10°. "
+      + "Tightest margin: 0.1° clear (Maya, glare)."
+  expect way(tab, "light")
+    == "Change its distance from 180 cm to 120 cm, and mount the screen 105 cm high, tilted 20°. "
+      + "Tightest margin: 1.2° clear (Maya, glare)."
+  tab.click("in")
+  wait(1s)
+  expect tab.texts(css(".way-touch_area strong, .way-light strong")) == ["9.5 in", "48 in"]
+}
+
+test "Apply works by keyboard, ends a trial, and leaves the promised margin in the table" {
+  (button, promised, margin) = each(
+    (apply_touch_area, "115 cm high, tilted 10°", "0.1° clear"),
+    (apply_light, "105 cm high, tilted 20°", "1.2° clear"),
+  )
+
+  tab = open_with(far_light)
+  tab.type("Try a tilt", "80")
+  wait(1s)
+  tab.press_in(button, "enter")
+  expect answer(tab) == "Mount it {promised}" and tab.is_focused(css(".answer"))
+  expect tab.texts(css(".margins h2")) == ["Each traveler at {promised}"]
+  expect tab.texts(css(".margin")).has(margin)
+}
+
+test "the only depth that works is offered" {
+  expect way(open_with(narrow_view), "shelf")
+    == "Change its depth from 36 cm to 27 cm, and mount the screen 105 cm high, tilted 20°. "
+      + "Tightest margin: 0.3 cm to spare (Jonas, reach)."
+}
+
+test "a screen can be shortened until it's level with the light, which isn't a margin" {
+  tab = open_with(near_light)
+  expect way(tab, "touch_area")
+    == "Change its height from 50 cm to 40 cm, and mount the screen 180 cm high, tilted 0°. "
+      + "Tightest margin: 22.9 cm to spare (Jonas, reach)."
+  expect way(tab, "shelf") == "No depth from 21 cm down to 0 cm helps."
+  expect way(tab, "light") == "No distance from -300 cm to 100 cm helps."
+}
+
+test "it says when there's only one figure to try, or none" {
+  tab = open_with(near_light)
+  enter(tab, "Hole heights (cm)", "220")
+  enter(tab, "Shelf depth (cm)", "0")
+  enter(tab, "Height (cm)", "5")
+  expect way(tab, "shelf") == "There's no shelf to make shallower."
+  expect way(tab, "touch_area") == "There's no smaller height to try."
+  enter(tab, "Height (cm)", "5.5")
+  expect way(tab, "touch_area") == "A height of 5 cm doesn't help, and there's no other to try."
+}
+
+type Upset = typing | unit | another_tab | example
+
+test "old ways go at once, however the plan or the unit changes" {
+  tab = open_with(Example.bag_shelf.plan())
+  other = open_tab("/")
+  expect way(tab, "shelf") == deep_shelf_way
+  match each(Upset.all) {
+    :typing => enter(tab, "Width (cm)", "35")
+    :unit => tab.click("in")
+    :another_tab => enter(other, "Width (cm)", "35")
+    :example => {
+      tab.click("Examples")
+      tab.click("A mount with few holes")
+    }
+  }
+
+  expect tab.count(css(".ways li")) == 0 and tab.is_visible("Working them out…")
+  expect way(tab, "shelf").starts_with("Change ") and way(tab, "shelf") != deep_shelf_way
+}
+
+test "a search that's overtaken by an edit is never shown" {
+  tab = open_with(Example.bag_shelf.plan())
+  wait(5ms)
+  expect tab.is_visible("Working them out…")
+  enter(tab, "Shelf depth (cm)", "40")
+  always(() => not tab.has_text(css(".ways"), "from 36 cm"), () => wait(1s))
+  expect way(tab, "shelf").starts_with("Change its depth from 40 cm to 29 cm")
+}
