@@ -6,6 +6,9 @@ import ./suggestion { tightest_for }
 // At equal heights, `lower` is the less tilted.
 pub data Pair { lower: Setting, upper: Setting }
 
+// The page tells them apart by these letters.
+pub fn Pair.lettered(self) -> List<(Text, Setting)> { [("A", @lower), ("B", @upper)] }
+
 pub fn find_pair(plan: Plan) -> Pair? {
   settings = plan.mount.settings()
   (first, second) = try best_two(settings.map(setting => margins_at(plan, setting)))

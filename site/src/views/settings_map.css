@@ -1,7 +1,7 @@
 /* If this wrapped, the map would jump under the pointer when its hint gave way to the button. */
 .panel > header { flex-wrap: nowrap; white-space: nowrap; }
 
-.map { display: block; width: 100%; cursor: crosshair; user-select: none; }
+.map { display: block; width: 100%; overflow: visible; cursor: crosshair; user-select: none; }
 text { fill: var(--muted-foreground); font-size: 13px; text-anchor: middle; }
 .height-tick { text-anchor: end; }
 .rule { fill: none; stroke: var(--border); }
@@ -19,10 +19,21 @@ text { fill: var(--muted-foreground); font-size: 13px; text-anchor: middle; }
 .dot.passes { fill: var(--foreground); stroke: var(--foreground); }
 .cursor { fill: none; stroke: var(--foreground); stroke-width: 2; }
 .star { fill: var(--foreground); stroke: var(--card); stroke-linejoin: round; }
+.kiosk-mark rect { fill: none; stroke: var(--foreground); stroke-width: 2.5; }
+
+.kiosk-mark text {
+  fill: var(--foreground);
+  stroke: var(--card);
+  stroke-width: 4;
+  paint-order: stroke;
+  font-size: 16px;
+  font-weight: 700;
+}
 
 .legend + .legend { margin-top: -0.45rem; }
 .key-shaded { height: 0.9em; background: var(--shade); }
 .key-dot { width: 0.7em; height: 0.7em; border: 1px solid; border-radius: 50%; }
+.key-kiosk { width: 0.9em; height: 0.9em; border: 2px solid var(--foreground); }
 .key-zone { height: 0.9em; background: var(--need); opacity: 0.45; }
 
 @media (max-width: 30rem) {

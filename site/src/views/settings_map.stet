@@ -45,6 +45,7 @@ pub view SettingsMap() {
       <Shading survey={state.survey}/>
       <MountDots bounds={state.survey.bounds}/>
       <EdgeNumbers survey={state.survey}/>
+      <PairMarks bounds={state.survey.bounds}/>
       <Cursor at={chart_point(state.survey.bounds, state.shown)}/>
     </svg>
     <Legend survey={state.survey}/>
@@ -121,6 +122,19 @@ view MountDots(bounds: Bounds) {
   />
 }
 
+// One letter goes below its setting and the other above, so both show however close they are.
+view PairMarks(bounds: Bounds) {
+  pair = state.ways?.pair else return
+
+  for i, (letter, setting) in pair.lettered() key letter {
+    at = chart_point(bounds, setting)
+    <g class="kiosk-mark" transform="translate({at.x} {at.y})">
+      <rect x="-7.5" y="-7.5" width="15" height="15"/>
+      <text y={if i == 0 { 22.0 } else { -22.0 }} dy="0.35em">{letter}</text>
+    </g>
+  }
+}
+
 view Legend(survey: Survey) {
   <ul class="legend">
     if not survey.shaded.patches.is_empty() {
@@ -133,6 +147,7 @@ view Legend(survey: Survey) {
     <li>
       "★ " if passes(state.plan, state.suggested) { "Suggested" } else { "Closest" }
     </li>
+    if state.ways?.pair is some(_) { <li><i class="key-kiosk"></i>"Kiosks A and B"</li> }
   </ul>
   <ul class="legend">
     <li>"Fails on:"</li>

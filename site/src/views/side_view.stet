@@ -60,6 +60,7 @@ view Drawing(is_close_up: Bool, only: Str) {
   }
 
   <svg
+    id="side-view"
     class="side-view"
     viewBox="{@frame.left} {@frame.top()} {@frame.size} {@frame.size}"
     font-size={@frame.pixel() * 14.0}

@@ -18,3 +18,6 @@ ol > li {
 }
 
 ol > li > button { align-self: start; margin-top: auto; }
+
+.kiosk { display: flex; gap: 0.5rem; align-items: start; justify-content: space-between; }
+.kiosk button { flex: none; }

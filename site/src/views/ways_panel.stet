@@ -1,8 +1,13 @@
 // What would suit everyone, when none of the mount's settings does.
+import ../kiosk { Kiosk }
+import ../plan { Setting }
 import ../remedy { Part, Remedy, with_figure }
 import ../state
+import ../verdict { suits }
 import ../ways { Ways }
-import ../wording { describe_setting, describe_tightest, describe_tried, name_of_figure }
+import ../wording {
+  describe_setting, describe_tightest, describe_tried, list_names, name_of_figure,
+}
 
 pub view WaysPanel() {
   if state.has_passing_setting { return }
@@ -15,13 +20,22 @@ pub view WaysPanel() {
     <ol>
       if state.ways is some(ways) {
         for part in Part.all { <OneChange ways={ways} part={part}/> }
+        <TwoKiosks ways={ways}/>
       }
     </ol>
   </section>
 }
 
 fn summary(ways: Ways?) -> Text {
-  if ways is none { "Working them out…" } else { "" }
+  found = ways else return "Working them out…"
+  helping = found.remedies.size + (if found.pair is none { 0 } else { 1 })
+  [
+    "None of the four ways helps.",
+    "One of the four ways helps.",
+    "Two of the four ways help.",
+    "Three of the four ways help.",
+    "Each of the four ways helps.",
+  ][helping]
 }
 
 table title(part: Part) -> Str {
@@ -61,4 +75,42 @@ view Offer(ways: Ways, part: Part, remedy: Remedy) {
   >
     "Apply"
   </button>
+}
+
+view TwoKiosks(ways: Ways) {
+  <li class="way-pair">
+    <h3>"Two kiosks"</h3>
+    match ways.pair {
+      some(pair) => {
+        for (letter, setting) in pair.lettered() key letter {
+          <OneKiosk ways={ways} letter={letter} setting={setting}/>
+        }
+      }
+      none => <p class="muted">"No two of the mount's settings suit everyone between them."</p>
+    }
+  </li>
+}
+
+view OneKiosk(ways: Ways, letter: Str, setting: Setting) {
+  live kiosk = Kiosk(ways.plan, setting)
+  live suited = ways.plan.travelers.filter(traveler => suits(@kiosk, traveler))
+
+  <div class="kiosk">
+    <p>
+      <strong>"{letter}: "</strong>
+      "{describe_setting(setting, ways.unit)}, for {list_names(@suited)}."
+    </p>
+    // On a phone, the side view is out of sight from here.
+    <button
+      class="screen-only"
+      aria-label="Try kiosk {letter}"
+      aria-pressed={state.shown == setting}
+      on.click={
+        state.try_setting(setting)
+        Window.scroll_into_view("side-view")
+      }
+    >
+      "Try"
+    </button>
+  </div>
 }

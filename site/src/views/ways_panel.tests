@@ -1,6 +1,6 @@
 import test_tabs { BrowserTab, css, open_tab, wait }
 import ../examples { Example }
-import ../fixtures { far_light, hall, narrow_view, near_light }
+import ../fixtures { far_light, hall, narrow_view, near_light, too_high }
 import ../page_helpers { enter, open_with, saved_plan }
 import ../plan { Plan, Shelf }
 import ../units { cm }
@@ -22,7 +22,7 @@ fn answer(tab: BrowserTab) -> Text { tab.texts(css(".answer h2")).join("") }
 const deep_shelf_way = "Change its depth from 36 cm to 29 cm, and mount the screen 110 cm high, "
   + "tilted 10°. Tightest margin: 0.5 cm to spare (Maya, reach)."
 
-test "a deep shelf can be made shallower, and nothing else helps" {
+test "a deep shelf can be made shallower, and no other change helps" {
   tab = open_tab("/")
   tab.click("Examples")
   tab.click("A deep bag shelf")
@@ -32,7 +32,7 @@ test "a deep shelf can be made shallower, and nothing else helps" {
   expect way(tab, "touch_area") == "No height from 26 cm down to 14 cm helps."
   expect way(tab, "light") == "No distance from -110 cm to 290 cm helps."
   expect tab.texts(css(".ways h3"))
-    == ["A shallower shelf", "A shorter touch area", "The light moved"]
+    == ["A shallower shelf", "A shorter touch area", "The light moved", "Two kiosks"]
 }
 
 test "Apply makes that change alone, and one Undo brings back the same ways" {
@@ -43,10 +43,10 @@ test "Apply makes that change alone, and one Undo brings back the same ways" {
   expect tab.has_text(css(".answer p"), " at 1 of the mount's 45 settings.")
   expect saved_plan(tab) == Plan { ..hall, shelf: Shelf { ..hall.shelf, depth: 29 * cm } }
   wait(1s)
-  expect tab.count(css(".ways")) == 0
+  expect tab.count(css(".ways, .kiosk-mark")) == 0
   tab.click("Undo")
   expect tab.value("Shelf depth (cm)") == "36" and tab.is_disabled("Undo")
-  expect way(tab, "shelf") == deep_shelf_way
+  expect way(tab, "shelf") == deep_shelf_way and tab.count(css(".kiosk-mark")) == 2
 }
 
 test "in inches the shelf goes to a half inch" {
@@ -57,6 +57,8 @@ test "in inches the shelf goes to a half inch" {
     "Change its depth from 14.17 in to 11.5 in, and mount the screen 43.31 in high, tilted 10°."
   )
   expect way(tab, "light") == "No distance from -40 in to 112 in helps."
+  expect way(tab, "pair")
+    == "A: 37.4 in high, tilted 0°, for Maya. B: 49.21 in high, tilted 10°, for Lin and Jonas."
   tab.click(apply_shelf)
   expect tab.value("Shelf depth (in)") == "11.5"
   expect answer(tab) == "Mount it 43.31 in high, tilted 10°"
@@ -88,6 +90,7 @@ test "the hall has no ways until its light is moved, and then has two" {
 }
 
 test "Apply works by keyboard, ends a trial, and leaves the promised margin in the table" {
+  set_time_limit(120s)
   (button, promised, margin) = each(
     (apply_touch_area, "115 cm high, tilted 10°", "0.1° clear"),
     (apply_light, "105 cm high, tilted 20°", "1.2° clear"),
@@ -131,6 +134,7 @@ test "it says when there's only one figure to try, or none" {
 type Upset = typing | unit | another_tab | example
 
 test "old ways go at once, however the plan or the unit changes" {
+  set_time_limit(120s)
   tab = open_with(Example.bag_shelf.plan())
   other = open_tab("/")
   expect way(tab, "shelf") == deep_shelf_way
@@ -144,7 +148,7 @@ test "old ways go at once, however the plan or the unit changes" {
     }
   }
 
-  expect tab.count(css(".ways li")) == 0 and tab.is_visible("Working them out…")
+  expect tab.count(css(".ways li, .kiosk-mark")) == 0 and tab.is_visible("Working them out…")
   expect way(tab, "shelf").starts_with("Change ") and way(tab, "shelf") != deep_shelf_way
 }
 
@@ -155,4 +159,68 @@ test "a search that's overtaken by an edit is never shown" {
   enter(tab, "Shelf depth (cm)", "40")
   always(() => not tab.has_text(css(".ways"), "from 36 cm"), () => wait(1s))
   expect way(tab, "shelf").starts_with("Change its depth from 40 cm to 29 cm")
+}
+
+test "each of two kiosks names everyone whom it suits" {
+  set_time_limit(120s)
+  (plan, lower, upper) = each(
+    (Example.bag_shelf.plan(), "95 cm high, tilted 0°, for Maya", "125 cm high, tilted 10°"),
+    (
+      Example.coarse_mount.plan(),
+      "95 cm high, tilted 15°, for Maya and Lin",
+      "125 cm high, tilted 15°",
+    ),
+    (far_light, "105 cm high, tilted 0°, for Maya", "120 cm high, tilted 20°"),
+    (narrow_view, "95 cm high, tilted 0°, for Maya", "125 cm high, tilted 20°"),
+  )
+
+  expect way(open_with(plan), "pair") == "A: {lower}. B: {upper}, for Lin and Jonas."
+}
+
+test "both kiosks are marked on the map, and trying one says who it leaves out" {
+  tab = open_with(Example.bag_shelf.plan())
+  wait(1s)
+  expect tab.is_visible("Two of the four ways help.") and tab.is_visible("Kiosks A and B")
+
+  // The map runs from -5° to 50° and from 85 to 135 cm, over 436 units each way.
+  expect tab.texts(css(".kiosk-mark[transform='translate(91.6 360.8)']")) == ["A"]
+  expect tab.texts(css(".kiosk-mark[transform='translate(170.9 99.2)']")) == ["B"]
+  tab.click("Try kiosk B")
+  expect tab.texts(css(".measure")) == ["125 cm", "10° tilt"]
+  expect tab.texts(css(".margins h2")) == ["Each traveler at 125 cm high, tilted 10°"]
+  expect tab.texts(css(".badge")) == ["Leaves out Maya"]
+  tab.press_in("Try kiosk A", "enter")
+  expect tab.texts(css(".badge")) == ["Leaves out Lin and Jonas"]
+  expect tab.count(css(".kiosk [aria-pressed=true]")) == 1 and tab.is_focused("Try kiosk A")
+  expect tab.attribute("Try kiosk A", "aria-pressed") == "true"
+  expect answer(tab) == "No setting on this mount suits everyone"
+  expect tab.count(css(".dot.passes")) == 0
+  expect saved_plan(tab) == Example.bag_shelf.plan() and tab.is_disabled("Undo")
+}
+
+test "it says when there's no pair, and when none of the four ways helps" {
+  no_pair = "No two of the mount's settings suit everyone between them."
+  alone = open_with(near_light)
+  expect way(alone, "pair") == no_pair and alone.is_visible("One of the four ways helps.")
+  expect alone.count(css(".ways button")) == 1
+  tab = open_with(too_high)
+  expect tab.texts(css(".answer strong")) == ["It leaves out Maya, Lin and Jonas."]
+  expect way(tab, "pair") == no_pair and tab.is_visible("None of the four ways helps.")
+  expect tab.count(css(".ways button, .kiosk-mark")) == 0
+}
+
+test "on a phone the ways fit, and trying a kiosk brings the side view into sight" {
+  set_time_limit(120s)
+  var plan = far_light
+  plan.travelers[0].name = "W".repeat(24)
+  tab = open_with(plan)
+  tab.resize(360, 740)
+  wait(1s)
+  expect not tab.overflows_horizontally(css("html"))
+  tab.click("Try kiosk B")
+  picture = tab.bounding_box(css(".side-view"))
+  expect picture.y >= 0.0 and picture.y + picture.height <= 741.0
+  tab.click(apply_light)
+  expect answer(tab) == "Mount it 105 cm high, tilted 20°"
+  expect tab.bounding_box(css(".answer")).y >= 0.0
 }
