@@ -60,17 +60,28 @@ pub live kiosk = Kiosk(@plan, @shown)
 
 pub live has_passing_setting = passes(@plan, @suggested)
 
+// The ways are above the side view, which would jump if their room came or went during a drag.
+var had_room_before_drag = false
+
+pub live has_room_for_ways = if @is_light_held {
+  @had_room_before_drag
+} else {
+  not @has_passing_setting
+}
+
+pub live is_light_held = @held_light is not none
+
 var last_found: Ways? = none
 
 // It's none while they're being looked for, so that old ones can't be shown or applied.
 pub live ways: Ways? = match @last_found {
-  some(found) if found.plan == @plan and found.unit == @unit and @held_light is none => found
+  some(found) if found.plan == @plan and found.unit == @unit and not @is_light_held => found
   else => none
 }
 
 // A large plan takes seconds, so this is done on another core if the page can start a worker.
 task look_for_ways {
-  run while not @has_passing_setting and @held_light is none and @ways is none
+  run while not @has_passing_setting and not @is_light_held and @ways is none
   restart on @plan, @unit
 
   (asked, asked_unit) = (copy @plan, @unit)
@@ -107,7 +118,11 @@ fn set_aside(earlier: Plan) {
 
 pub fn forget(earlier: Plan) { @replaced.change(all => remove_earlier(edit all, earlier)) }
 
-pub fn drag_light(distance: LightDistance) { @held_light = distance }
+pub fn drag_light(distance: LightDistance) {
+  @had_room_before_drag = @has_room_for_ways
+  @held_light = distance
+}
+
 pub fn put_light_back() { @held_light = none }
 
 pub fn drop_light() {

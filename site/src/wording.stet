@@ -50,8 +50,8 @@ pub fn describe_finding(finding: Finding, unit: Unit) -> Text {
 pub fn describe_tightest(plan: Plan, setting: Setting, unit: Unit) -> Text {
   kiosk = Kiosk(plan, setting)
   all = plan.travelers.flat_map(it => Need.all.map(need => (it.name, examine(kiosk, it, need))))
-  (name, finding) = all.min_by(it => (it.1.spare is none, it.1.spare else 0))
-    else panic("a plan has a traveler")
+  (name, finding) =
+    all.min_by(it => (it.1.spare is none, it.1.spare else 0)) else panic("a plan has a traveler")
   "{describe_finding(finding, unit)} ({name}, {finding.need.label.lower_ascii()})"
 }
 

@@ -8,7 +8,13 @@ import ../wording { describe_setting, list_names, list_troubles }
 pub view Answer() {
   live excluded = left_out(state.plan, state.suggested)
 
-  <section id="answer" tabindex="-1" class="answer" class.fails={not @excluded.is_empty()} role="status">
+  <section
+    id="answer"
+    tabindex="-1"
+    class="answer"
+    class.fails={not @excluded.is_empty()}
+    role="status"
+  >
     if @excluded.is_empty() { <Suggestion/> } else { <Closest names={list_names(@excluded)}/> }
   </section>
 }

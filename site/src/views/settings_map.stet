@@ -130,7 +130,9 @@ view PairMarks(bounds: Bounds) {
     at = chart_point(bounds, setting)
     <g class="kiosk-mark" transform="translate({at.x} {at.y})">
       <rect x="-7.5" y="-7.5" width="15" height="15"/>
-      <text y={if i == 0 { 22.0 } else { -22.0 }} dy="0.35em">{letter}</text>
+      <text y={if i == 0 { 22.0 } else { -22.0 }} dy="0.35em">
+        {letter}
+      </text>
     </g>
   }
 }
@@ -147,7 +149,7 @@ view Legend(survey: Survey) {
     <li>
       "★ " if passes(state.plan, state.suggested) { "Suggested" } else { "Closest" }
     </li>
-    if state.ways?.pair is some(_) { <li><i class="key-kiosk"></i>"Kiosks A and B"</li> }
+    if state.ways?.pair is not none { <li><i class="key-kiosk"></i>"Kiosks A and B"</li> }
   </ul>
   <ul class="legend">
     <li>"Fails on:"</li>

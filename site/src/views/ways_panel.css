@@ -5,6 +5,16 @@ ol {
   margin: 0;
   padding: 0;
   list-style: none;
+  contain-intrinsic-block-size: auto 10rem;
+}
+
+/* The empty list keeps the height that it last had, so that the pictures below it hold still. */
+.waiting { content-visibility: hidden; }
+.unneeded { visibility: hidden; }
+
+/* On a phone the summary always has a line of its own, so that its length moves nothing. */
+@media (max-width: 30rem) {
+  header p { width: 100%; }
 }
 
 ol > li {
@@ -21,3 +31,4 @@ ol > li > button { align-self: start; margin-top: auto; }
 
 .kiosk { display: flex; gap: 0.5rem; align-items: start; justify-content: space-between; }
 .kiosk button { flex: none; }
+strong { white-space: nowrap; }

@@ -10,14 +10,14 @@ import ../wording {
 }
 
 pub view WaysPanel() {
-  if state.has_passing_setting { return }
+  if not state.has_room_for_ways { return }
 
-  <section class="panel ways">
+  <section class="panel ways" class.unneeded={state.has_passing_setting}>
     <header>
       <h2>"Ways to suit everyone"</h2>
-      <p class="muted" role="status">{summary(state.ways)}</p>
+      <p class="muted" role="status">{summary(state.ways, state.is_light_held)}</p>
     </header>
-    <ol>
+    <ol class.waiting={state.ways is none}>
       if state.ways is some(ways) {
         for part in Part.all { <OneChange ways={ways} part={part}/> }
         <TwoKiosks ways={ways}/>
@@ -26,8 +26,8 @@ pub view WaysPanel() {
   </section>
 }
 
-fn summary(ways: Ways?) -> Text {
-  found = ways else return "Working them out…"
+fn summary(ways: Ways?, is_light_held: Bool) -> Text {
+  found = ways else return if is_light_held { "Let go of the light." } else { "Working them out…" }
   helping = found.remedies.size + (if found.pair is none { 0 } else { 1 })
   [
     "None of the four ways helps.",

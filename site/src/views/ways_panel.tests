@@ -224,3 +224,43 @@ test "on a phone the ways fit, and trying a kiosk brings the side view into sigh
   expect answer(tab) == "Mount it 105 cm high, tilted 20°"
   expect tab.bounding_box(css(".answer")).y >= 0.0
 }
+
+// From the bottom of the answer to the top of the side view.
+fn room_for_ways(tab: BrowserTab) -> F64 {
+  above = tab.bounding_box(css(".answer"))
+  tab.bounding_box(css(".side-view")).y - above.y - above.height
+}
+
+test "a drag of the light takes the old ways away, and the side view holds still" {
+  set_time_limit(120s)
+  tab = open_with(far_light)
+  tab.resize(1440, 1000)
+  expect way(tab, "light").starts_with("Change its distance from 180 cm to 120 cm")
+  before = room_for_ways(tab)
+  tab.point_at(css(".side-view"), 180.0, -273.0)
+  tab.pointer_down()
+  for (distance, passes) in [(170.0, false), (90.0, true), (160.0, false)] {
+    tab.point_at(css(".side-view"), distance, -273.0)
+    wait(1s)
+    expect answer(tab).starts_with("Mount it") == passes
+    expect tab.is_visible("Ways to suit everyone") == not passes
+    expect tab.count(css(".ways li, .kiosk-mark")) == 0
+    expect room_for_ways(tab).is_near(before, 0.5)
+  }
+
+  tab.pointer_up()
+  expect way(tab, "light").starts_with("Change its distance from 160 cm to 120 cm")
+}
+
+test "ways that a drag calls for wait until the light is let go" {
+  set_time_limit(120s)
+  tab = open_tab("/")
+  tab.resize(1440, 1000)
+  tab.point_at(css(".side-view"), 90.0, -273.0)
+  tab.pointer_down()
+  tab.point_at(css(".side-view"), 150.0, -273.0)
+  wait(1s)
+  expect answer(tab) == "No setting on this mount suits everyone" and tab.count(css(".ways")) == 0
+  tab.pointer_up()
+  expect way(tab, "light").starts_with("Change its distance from 150 cm to 120 cm")
+}
