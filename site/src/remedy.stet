@@ -1,10 +1,11 @@
 // Finds the smallest change to one figure after which one of the mount's settings passes.
+import ./kiosk { Kiosk }
 import ./plan {
   Light, Plan, Screen, Setting, Shelf, depth_limits, light_distance_limits, side_limits,
 }
 import ./suggestion { suggest }
 import ./units { Limits, Unit, cm, inch }
-import ./verdict { passes }
+import ./verdict { suits }
 
 // The part of the plan that's changed, and what its new figure is a multiple of in either unit.
 pub table Part | metric_step: Int | inch_step: Int {
@@ -59,13 +60,22 @@ pub data Remedy { figure: Int, setting: Setting }
 // Every figure is tried in turn, since one may work where those on both sides of it fail.
 pub fn find_remedy(plan: Plan, part: Part, unit: Unit) -> Remedy? {
   now = part.figure_in(plan)
-  settings = plan.mount.settings()
   for figure in figures_to_try(plan, part, unit).sorted_by(it => ((it - now).abs(), -it)) {
     changed = with_figure(plan, part, figure)
-    if settings.any(setting => passes(changed, setting)) {
-      return Remedy { figure, setting: suggest(changed) }
-    }
+    if has_passing_setting(changed) { return Remedy { figure, setting: suggest(changed) } }
   }
 
   none
+}
+
+// Whoever one setting leaves out is likely to be left out of the next, so they're asked first.
+fn has_passing_setting(plan: Plan) -> Bool {
+  var hardest = 0
+  for setting in plan.mount.settings() {
+    kiosk = Kiosk(plan, setting)
+    if not suits(kiosk, plan.travelers[hardest]) { continue }
+    hardest = plan.travelers.find_where(traveler => not suits(kiosk, traveler)) else return true
+  }
+
+  false
 }

@@ -84,6 +84,8 @@ task look_for_ways {
   run while not @has_passing_setting and not @is_light_held and @ways is none
   restart on @plan, @unit
 
+  // A worker that's stopped can stay busy for a while, so quick edits mustn't each start one.
+  await sleep(200ms)
   (asked, asked_unit) = (copy @plan, @unit)
   found = await worker.run(() => find_ways(asked, asked_unit))
   @last_found = found else find_ways(asked, asked_unit)

@@ -154,7 +154,7 @@ test "old ways go at once, however the plan or the unit changes" {
 
 test "a search that's overtaken by an edit is never shown" {
   tab = open_with(Example.bag_shelf.plan())
-  wait(5ms)
+  wait(each(100ms, 205ms))
   expect tab.is_visible("Working them out…")
   enter(tab, "Shelf depth (cm)", "40")
   always(() => not tab.has_text(css(".ways"), "from 36 cm"), () => wait(1s))
