@@ -2,7 +2,7 @@
 import ./findings { examine }
 import ./kiosk { Kiosk }
 import ./plan { Plan, Setting, Traveler }
-import ./verdict { Need, left_out }
+import ./verdict { Need, can_use, left_out, verdict_is_exact }
 
 // The passing setting with the most to spare, or the closest one if none passes.
 pub fn suggest(plan: Plan) -> Setting {
@@ -87,7 +87,9 @@ pub fn tightest_for(kiosk: Kiosk, traveler: Traveler) -> Int {
   }
 
   claim any need: Need { examine(kiosk, traveler, need).spare == result }
+  claim (result >= 0) == can_use(kiosk, traveler)
 
+  proof verdict_is_exact(kiosk, traveler)
   var least: Int? = none
   for i, need in Need.all {
     invariant every tried in Need.all[..i] {
