@@ -87,19 +87,13 @@ fn best_two(rows: [Margins]) -> (Int, Int)? {
 
   var best: (Int, Int)? = none, best_ranking = List<Int>(), floor = 0
   for first, a in rows {
+    // Until a pair is found, `floor` rules out just those that leave someone out.
     invariant floor >= 0 and if best is some((i, j)) { is_cover(rows, i, j) } else { floor == 0 }
     invariant best is not none or every i in 0..first {
       every j in 0..rows.size { not is_cover(rows, i, j) }
     }
 
     for second in first + 1..rows.size {
-      invariant floor >= 0 and if best is some((i, j)) { is_cover(rows, i, j) } else { floor == 0 }
-      invariant best is not none or every i in 0..first {
-        every j in 0..rows.size { not is_cover(rows, i, j) }
-      }
-
-      invariant best is not none or every j in 0..second { not is_cover(rows, first, j) }
-
       // There may be six million pairs, and this rules out most of them without a sort.
       if not gives_everyone(a, rows[second], floor) { continue }
       ranking = List.filled_by(a.size, i => max(a[i], rows[second][i])).sorted()

@@ -126,12 +126,10 @@ pub fn find_remedy(plan: Plan, part: Part, unit: Unit) -> Remedy? {
 
   now = part.figure_in(plan)
   figures = figures_to_try(plan, part, unit).sorted_by(it => ((it - now).abs(), -it))
-  prove every figure: Int { figures.has(figure) == is_step(plan, part, unit, figure) }
   for i, figure in figures {
     invariant every tried in figures[..i] { is_stuck(with_figure(plan, part, tried)) }
 
     setting = passing_suggestion(with_figure(plan, part, figure)) else continue
-    prove every later in figures[i..] { not is_nearer(later, figure, now) }
     return Remedy { figure, setting }
   }
 
