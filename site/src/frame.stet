@@ -17,6 +17,10 @@ pub fn drawn_points(points: [Point]) -> Text {
 pub data Frame { left: F64, size: F64 }
 
 pub fn Frame.top(self) -> F64 { -@size * 0.95 }
+pub fn Frame.right(self) -> F64 { @left + @size }
+
+// How far to the right of an eye its head ends, with a little to spare.
+pub const name_offset = 24.0
 
 // About one pixel, for labels and marks that shouldn't shrink as the room grows.
 pub fn Frame.pixel(self) -> F64 { @size / 520.0 }
@@ -25,28 +29,41 @@ pub fn Frame.around(plan: Plan, setting: Setting, shows_light: Bool) -> Frame {
   // Allowing for every hole keeps the picture still while someone tries them.
   highest = max(plan.mount.holes.max() else 0, setting.height)
   half_screen = plan.screen.height / 2
-  var left = -80.0, right = 0.0, top = in_cm(highest + half_screen) + 15.0
+  var left = -80.0, heads = 0.0, top = in_cm(highest + half_screen) + 15.0
   for traveler in plan.travelers {
-    right = max(right, in_cm(max(plan.shelf.depth, half_screen) + traveler.gap) + 70.0)
+    heads = max(heads, in_cm(max(plan.shelf.depth, half_screen) + traveler.gap) + name_offset)
     top = max(top, in_cm(traveler.eye_height) + 15.0)
   }
 
+  var right = heads + 46.0
   if shows_light {
     left = min(left, in_cm(plan.light.distance - plan.light.width / 2) - 25.0)
     right = max(right, in_cm(plan.light.distance + plan.light.width / 2) + 25.0)
     top = max(top, in_cm(plan.light.height))
   }
 
-  // The labels on either side grow with the room.
-  (left, right) = (min(left, -36.0 - top * 0.16), max(right, 70.0 + top * 0.25))
-  size = max(right - left, top * 1.12)
+  // Labels grow with the picture, so the measures on the left and the names on the right each need
+  // a share of it.
+  (for_measures, for_names) = (0.17, 0.27)
+  size = max(
+    max(max(right - left, top * 1.12), (heads + 36.0) / (1.0 - for_measures - for_names)),
+    max((right + 36.0) / (1.0 - for_measures), (heads - left) / (1.0 - for_names)),
+  )
+
+  (left, right) = (min(left, -36.0 - size * for_measures), max(right, heads + size * for_names))
   Frame { left: (left + right - size) / 2.0, size }
 }
 
-// Moves labels, which are in order from the top, down until they don't overlap.
-pub fn spread_out(take ys: List<F64>, line_height: F64) -> List<F64> {
+// Moves labels, which are in order from the top, until they don't overlap and none is below
+// `lowest`.
+pub fn spread_out(take ys: List<F64>, line_height: F64, lowest: F64) -> List<F64> {
   for i in 1..ys.size { ys[i] = max(ys[i], ys[i - 1] + line_height) }
+  for i in 0..ys.size {
+    ys[i] = min(ys[i], lowest - line_height * F64(ys.size - 1 - i))
+  }
+
   ys
 }
 
-expect spread_out([0.0, 0.0, 15.0, 50.0], 10.0) == [0.0, 10.0, 20.0, 50.0]
+expect spread_out([0.0, 0.0, 15.0, 50.0], 10.0, 60.0) == [0.0, 10.0, 20.0, 50.0]
+expect spread_out([0.0, 50.0, 50.0, 50.0], 10.0, 60.0) == [0.0, 40.0, 50.0, 60.0]

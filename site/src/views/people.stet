@@ -1,5 +1,5 @@
 // The travelers in the side view, with their arcs and sight lines.
-import ../frame { drawn, drawn_points, spread_out }
+import ../frame { Frame, drawn, drawn_points, name_offset, spread_out }
 import ../kiosk { Kiosk, Point }
 import ../plan { Traveler }
 import ../scene { Arc, arc_points, glare_ray, sight_lines }
@@ -9,29 +9,29 @@ import ../verdict { meets, suits }
 import ./figure { Figure }
 
 // `only` is the name of the one traveler to draw, or is empty for all of them.
-pub view People(kiosk: Kiosk, only: Str, line_height: F64) {
+pub view People(kiosk: Kiosk, only: Str, frame: Frame) {
   live travelers = state.plan.travelers
   live numbered = List.filled_by(@travelers.size, i => (i, @travelers[i]))
 
   // The tallest goes at the back, so that every head shows.
   live chosen =
     @numbered.filter(it => only.is_empty() or it.1.name == only).sorted_by(it => -it.1.eye_height)
-  live name_ys = spread_out(@chosen.map(it => drawn(kiosk.eye(it.1)).y), line_height)
-  live name_x = (@travelers.map(it => drawn(kiosk.eye(it)).x).max() else 0.0) + 24.0
+  live name_ys = spread_out(@chosen.map(it => drawn(kiosk.eye(it.1)).y), frame.pixel() * 19.0, 0.0)
+  live name_x = (@travelers.map(it => drawn(kiosk.eye(it)).x).max() else 0.0) + name_offset
 
   for (i, traveler) in @chosen key i {
     <g class="person-{i % 6}"><Figure kiosk={kiosk} traveler={traveler}/></g>
   }
   for rank, (i, traveler) in @chosen key i {
     <g class="person-{i % 6}">
-      <Lines kiosk={kiosk} traveler={traveler} name_at={Point { x: @name_x, y: @name_ys[rank] }}/>
+      <Lines kiosk={kiosk} traveler={traveler}/>
+      <Name kiosk={kiosk} traveler={traveler} frame={frame} bend={Point { x: @name_x, y: @name_ys[rank] }}/>
     </g>
   }
 }
 
-view Lines(kiosk: Kiosk, traveler: Traveler, name_at: Point) {
+view Lines(kiosk: Kiosk, traveler: Traveler) {
   live eye = drawn(kiosk.eye(traveler))
-  live is_suited = suits(kiosk, traveler)
 
   <path class="arc" class.unmet={not meets(kiosk, traveler, :reach)} d={arc_path(kiosk, traveler)}/>
   <polyline
@@ -43,9 +43,31 @@ view Lines(kiosk: Kiosk, traveler: Traveler, name_at: Point) {
     <polyline class="glare" points={drawn_points(ray)}/>
   }
   <circle class="eye" cx={@eye.x} cy={@eye.y} r="1.7"/>
-  <text class="name" class.left-out={not @is_suited} x={name_at.x} y={name_at.y} dy="0.35em">
-    if @is_suited { {traveler.name} } else { "{traveler.name} is left out" }
+}
+
+// A name ends at the picture's right edge, so that a long one grows inward. It sits on a line from
+// its traveler's eye.
+view Name(kiosk: Kiosk, traveler: Traveler, frame: Frame, bend: Point) {
+  live eye = drawn(kiosk.eye(traveler))
+  live is_suited = suits(kiosk, traveler)
+  live end = frame.right() - frame.pixel() * 8.0
+  live name = shortened(traveler.name)
+
+  <path class="leader" d="M{@eye.x} {@eye.y} L{bend.x} {bend.y} H{@end}"/>
+  <text class="name" class.left-out={not @is_suited} x={@end} y={bend.y} dy="-0.3em">
+    if @is_suited { {@name} } else { "{@name} is left out" }
   </text>
+}
+
+// Only a link can have a name that's longer than the picture has room for.
+fn shortened(name: Str) -> Text {
+  var start = ""
+  for letter in name.chars {
+    if start.char_count() == 24 { return "{start}…" }
+    start.push_char(letter)
+  }
+
+  start
 }
 
 // It's drawn in two halves, since the whole may be over half a circle, and would then bend wrongly.

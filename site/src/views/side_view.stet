@@ -78,7 +78,7 @@ view Drawing(is_close_up: Bool, only: Str) {
   >
     <Room frame={@frame} kiosk={state.kiosk} light={state.plan.light}/>
     <Stand kiosk={state.kiosk}/>
-    <People kiosk={state.kiosk} only={only} line_height={@frame.pixel() * 16.0}/>
+    <People kiosk={state.kiosk} only={only} frame={@frame}/>
     <polyline
       class="glass"
       class.unmet={state.kiosk.overlap() > 0}
@@ -112,9 +112,20 @@ view Room(frame: Frame, kiosk: Kiosk, light: Light) {
 }
 
 view Lamp(frame: Frame, light: Light, on.grab: F64) {
-  <text class="hint screen-only" x={in_cm(light.distance)} y={-in_cm(light.height)} dy="1.3em">
-    "‹ drag ›"
-  </text>
+  live x = in_cm(light.distance)
+  live y = -in_cm(light.height)
+  live inset = frame.pixel() * 32.0
+
+  if frame.left <= @x <= frame.right() and @y >= frame.top() {
+    <text
+      class="hint screen-only"
+      x={@x.clamp(frame.left + @inset, frame.right() - @inset)}
+      y={@y}
+      dy="1.3em"
+    >
+      "‹ drag ›"
+    </text>
+  }
   <rect
     class="lamp"
     x={in_cm(light.distance - light.width / 2)}

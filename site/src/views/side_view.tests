@@ -1,6 +1,8 @@
 import test_tabs { BrowserTab, css, open_blank_tab, open_tab }
-import ../fixtures { at, fixed_at }
+import ../fixtures { at, fixed_at, hall, near_light, sam }
 import ../page_helpers { open_with }
+import ../plan { Light, Plan, Traveler }
+import ../units { cm }
 
 with test_tabs
 
@@ -99,4 +101,44 @@ test "a close-up leaves out the ceiling, and keeps the tallest head" {
   expect top_of_picture(tab) > 270.0
   tab.click("Close up")
   expect 192.0 < top_of_picture(tab) < 220.0
+}
+
+fn expect_whole_labels(tab: BrowserTab) {
+  picture = tab.bounding_box(css(".side-view"))
+  labels = tab.texts(css(".side-view text"))
+  for text in labels {
+    label = tab.bounding_box(css(".side-view text", text: text))
+    expect picture.x <= label.x and label.x + label.width <= picture.x + picture.width
+    expect picture.y <= label.y and label.y + label.height <= picture.y + picture.height
+  }
+}
+
+test "all of a label shows, on a desk or a phone" {
+  set_time_limit(120s)
+  tab = open_with(near_light)
+  expect tab.texts(css(".side-view .name")) == ["Jonas is left out"]
+  for width in [1440, 360] {
+    tab.resize(width, 1000)
+    expect_whole_labels(tab)
+    tab.click("Close up")
+    expect_whole_labels(tab)
+    tab.click("Close up")
+  }
+}
+
+test "so does each of twelve long names, when a far light makes the kiosk tiny" {
+  set_time_limit(120s)
+  tab = open_with(Plan {
+    ..fixed_at(at(220, -30)),
+    light: Light { ..hall.light, distance: each(-1000, 2000) * cm, width: 1 * cm },
+    travelers: List.filled_by(12, i => Traveler {
+      ..sam,
+      name: "{i + 10}{"W".repeat(22 + 10 * i)}",
+      eye_height: 60 * cm,
+    }),
+  })
+
+  names = tab.texts(css(".side-view .name"))
+  expect names[..2] == ["10{"W".repeat(22)} is left out", "11{"W".repeat(22)}… is left out"]
+  expect_whole_labels(tab)
 }
