@@ -71,8 +71,9 @@ test "the twelfth traveler counts in every part of the page" {
   expect tab.texts(css(".answer li")) == troubles and tab.texts(css(".troubles li")) == troubles
   expect tab.texts(css(".badge")) == ["Leaves out Sam"]
   expect tab.texts(css(".margin.unmet")) == ["7.1 cm short", "2.0 cm too low"]
-  expect tab.is_visible("Sam is left out") and tab.count(css(".figure")) == 12
-  expect tab.count(css(".shelf.unmet")) == 1 and tab.count(css(".dot.passes")) == 0
+  expect tab.texts(css(".left-out")) == ["Sam is left out", "Sam is left out"]
+  expect tab.count(css(".lineup .figure")) == 12 and tab.count(css(".side-view .eye")) == 12
+  expect tab.count(css(".side-view .shelf.unmet")) == 1 and tab.count(css(".dot.passes")) == 0
 }
 
 test "the largest plan is drawn, and fits a phone" {

@@ -54,6 +54,19 @@ pub fn Frame.around(plan: Plan, setting: Setting, shows_light: Bool) -> Frame {
   Frame { left: (left + right - size) / 2.0, size }
 }
 
+// The viewBox of a small picture of one traveler. They all get the same one, so that they compare.
+pub fn box_for_one(plan: Plan, setting: Setting) -> Text {
+  half_screen = in_cm(plan.screen.height / 2)
+  left = -max(half_screen, 25.0) - 15.0
+  var right = 0.0, top = in_cm(max(plan.mount.holes.max() else 0, setting.height)) + half_screen
+  for traveler in plan.travelers {
+    right = max(right, max(in_cm(plan.shelf.depth), half_screen) + in_cm(traveler.gap) + 50.0)
+    top = max(top, in_cm(traveler.eye_height))
+  }
+
+  "{left} {-top - 15.0} {right - left} {top + 15.0}"
+}
+
 // Moves labels, which are in order from the top, until they don't overlap and none is below
 // `lowest`.
 pub fn spread_out(take ys: List<F64>, line_height: F64, lowest: F64) -> List<F64> {

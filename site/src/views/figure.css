@@ -7,4 +7,5 @@
   opacity: 0.92;
 }
 
+.arm { stroke: var(--person); }
 .head { fill: var(--tint); stroke: none; }

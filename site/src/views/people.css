@@ -7,3 +7,4 @@
 .name { fill: var(--person); stroke: var(--room); stroke-width: 3; paint-order: stroke; font-weight: 700; }
 .name { text-anchor: end; }
 .name.left-out { fill: var(--fail); }
+.faint .arc, .faint .sight { stroke-opacity: 0.45; }

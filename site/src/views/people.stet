@@ -13,24 +13,32 @@ pub view People(kiosk: Kiosk, only: Str, frame: Frame) {
   live travelers = state.plan.travelers
   live numbered = List.filled_by(@travelers.size, i => (i, @travelers[i]))
 
-  // The tallest goes at the back, so that every head shows.
+  // The names go in order from the top.
   live chosen =
     @numbered.filter(it => only.is_empty() or it.1.name == only).sorted_by(it => -it.1.eye_height)
   live name_ys = spread_out(@chosen.map(it => drawn(kiosk.eye(it.1)).y), frame.pixel() * 19.0, 0.0)
   live name_x = (@travelers.map(it => drawn(kiosk.eye(it)).x).max() else 0.0) + name_offset
 
-  for (i, traveler) in @chosen key i {
+  // They all use the same spot, so only one body is drawn. It's the first who's left out, if any.
+  live in_full = @chosen.min_by(it => (suits(kiosk, it.1), it.0))
+
+  if @in_full is some((i, traveler)) {
     <g class="person-{i % 6}"><Figure kiosk={kiosk} traveler={traveler}/></g>
   }
   for rank, (i, traveler) in @chosen key i {
-    <g class="person-{i % 6}">
+    <g class="person-{i % 6}" class.faint={i != @in_full?.0}>
       <Lines kiosk={kiosk} traveler={traveler}/>
-      <Name kiosk={kiosk} traveler={traveler} frame={frame} bend={Point { x: @name_x, y: @name_ys[rank] }}/>
+      <Name
+        kiosk={kiosk}
+        traveler={traveler}
+        frame={frame}
+        bend={Point { x: @name_x, y: @name_ys[rank] }}
+      />
     </g>
   }
 }
 
-view Lines(kiosk: Kiosk, traveler: Traveler) {
+pub view Lines(kiosk: Kiosk, traveler: Traveler) {
   live eye = drawn(kiosk.eye(traveler))
 
   <path class="arc" class.unmet={not meets(kiosk, traveler, :reach)} d={arc_path(kiosk, traveler)}/>

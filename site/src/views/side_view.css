@@ -7,6 +7,28 @@
   user-select: none;
 }
 
+.lineup {
+  display: grid;
+  grid-template-columns: repeat(auto-fit, minmax(6.2rem, 1fr));
+  gap: 0.5rem;
+  margin: 0;
+  padding: 0;
+  list-style: none;
+}
+
+.lineup li {
+  width: 100%;
+  max-width: 10rem;
+  margin: 0 auto;
+  color: var(--person);
+  font-size: 0.85rem;
+  font-weight: 650;
+  text-align: center;
+}
+
+.lineup li.left-out { color: var(--fail); }
+.lineup svg { display: block; width: 100%; border-radius: 8px; background: var(--room); }
+
 select { max-width: 9rem; min-height: 2rem; padding-block: 0; }
 
 .glass, .reflected, .lamp, .dimension { vector-effect: non-scaling-stroke; }
@@ -28,6 +50,7 @@ select { max-width: 9rem; min-height: 2rem; padding-block: 0; }
 .dimension { fill: none; stroke: var(--muted-foreground); stroke-opacity: 0.6; }
 .measure { fill: var(--foreground); font-weight: 600; text-anchor: end; }
 
+.key-eye { width: 0.6em; height: 0.6em; border: 1px solid; border-radius: 50%; }
 .key-arc { border-top: 2px dashed; }
 .key-sight { border-top: 1px solid; }
 .key-light { height: 0.8em; background: #ffa41b66; }

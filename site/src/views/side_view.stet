@@ -1,13 +1,14 @@
 // The kiosk from the side, with arm arcs, sight lines and reflected light.
-import ../frame { Frame, drawn_points, in_cm }
+import ../frame { Frame, box_for_one, drawn_points, in_cm }
 import ../kiosk { Kiosk, nearest }
-import ../plan { Light, light_distance_limits }
+import ../plan { Light, Traveler, light_distance_limits }
 import ../scene { incoming_light, reflected_light }
 import ../state
 import ../units { Unit, cm }
-import ../verdict { meets }
+import ../verdict { meets, suits }
 import ../wording { describe_setting }
-import ./people { People }
+import ./figure { Figure }
+import ./people { Lines, People }
 import ./trial { Trial }
 
 pub view SideView() {
@@ -37,11 +38,13 @@ pub view SideView() {
     <Drawing is_close_up={@is_close_up} only={@only}/>
     <ul class="legend">
       <li><i class="key-arc"></i>"Reach at the screen's sides"</li>
+      <li><i class="key-eye"></i>"Eyes"</li>
       <li><i class="key-sight"></i>"Sight line"</li>
       <li><i class="key-light"></i>"Reflected light"</li>
       <li><i class="key-unmet"></i>"Fails"</li>
     </ul>
     <Trial/>
+    if @only.is_empty() and state.plan.travelers.size > 1 { <Lineup kiosk={state.kiosk}/> }
   </section>
 }
 
@@ -77,13 +80,14 @@ view Drawing(is_close_up: Bool, only: Str) {
     }
   >
     <Room frame={@frame} kiosk={state.kiosk} light={state.plan.light}/>
-    <Stand kiosk={state.kiosk}/>
+    <Stand kiosk={state.kiosk} travelers={state.plan.travelers}>
+      for i, hole in state.plan.mount.holes key i {
+        <circle class="hole" cx="0" cy={-in_cm(hole)} r="1.1"/>
+      }
+    </Stand>
+    <Measures/>
     <People kiosk={state.kiosk} only={only} frame={@frame}/>
-    <polyline
-      class="glass"
-      class.unmet={state.kiosk.overlap() > 0}
-      points={drawn_points([state.kiosk.top(), state.kiosk.bottom()])}
-    />
+    <Glass kiosk={state.kiosk}/>
     <Lamp
       frame={@frame}
       light={state.plan.light}
@@ -94,6 +98,34 @@ view Drawing(is_close_up: Bool, only: Str) {
       }}
     />
   </svg>
+}
+
+// Each traveler at a kiosk of their own, so that no arm is mistaken for another's.
+view Lineup(kiosk: Kiosk) {
+  live box = box_for_one(state.plan, state.shown)
+
+  <ul class="lineup" aria-label="Each traveler alone">
+    for i, traveler in state.plan.travelers key i {
+      is_suited = suits(kiosk, traveler)
+      <li class="person-{i % 6}" class.left-out={not is_suited}>
+        <svg viewBox={@box} aria-hidden="true">
+          <Stand kiosk={kiosk} travelers={[traveler]}/>
+          <Figure kiosk={kiosk} traveler={traveler}/>
+          <Lines kiosk={kiosk} traveler={traveler}/>
+          <Glass kiosk={kiosk}/>
+        </svg>
+        if is_suited { {traveler.name} } else { "{traveler.name} is left out" }
+      </li>
+    }
+  </ul>
+}
+
+view Glass(kiosk: Kiosk) {
+  <polyline
+    class="glass"
+    class.unmet={kiosk.overlap() > 0}
+    points={drawn_points([kiosk.top(), kiosk.bottom()])}
+  />
 }
 
 view Room(frame: Frame, kiosk: Kiosk, light: Light) {
@@ -138,18 +170,17 @@ view Lamp(frame: Frame, light: Light, on.grab: F64) {
   />
 }
 
-// The post with its holes, the shelf, and the case of the screen.
-view Stand(kiosk: Kiosk) {
-  live holes = state.plan.mount.holes
+// The post, the shelf, and the case of the screen. The children are drawn on the post.
+view Stand(kiosk: Kiosk, travelers: [Traveler], children: view()) {
   live height = in_cm(state.shown.height)
-  live post = max(in_cm(@holes.max() else 0), @height) + 6.0
+  live post = max(in_cm(state.plan.mount.holes.max() else 0), @height) + 6.0
   live half = in_cm(kiosk.area.half_height) + 1.5
 
   <path class="post" d="M-22 0 v-3 h18 V{-@post} h8 V-3 h10 V0 z"/>
-  for i, hole in @holes key i { <circle class="hole" cx="0" cy={-in_cm(hole)} r="1.1"/> }
+  children()
   <rect
     class="shelf"
-    class.unmet={state.plan.travelers.any(traveler => not meets(kiosk, traveler, :shelf))}
+    class.unmet={travelers.any(traveler => not meets(kiosk, traveler, :shelf))}
     x="0"
     y={-in_cm(kiosk.shelf.height)}
     width={in_cm(kiosk.shelf.depth)}
@@ -159,6 +190,11 @@ view Stand(kiosk: Kiosk) {
   <g transform="translate(0 {-@height}) rotate({F64(-state.shown.tilt) / 100.0})">
     <rect class="case" x="-4.5" y={-@half} width="4.5" height={@half * 2.0} rx="1.2"/>
   </g>
+}
+
+view Measures() {
+  live height = in_cm(state.shown.height)
+
   <path class="dimension" d="M-7 {-@height} H-36 M-32 {-@height} V0"/>
   <text class="measure" x="-36" y={-@height / 2.0}>{state.unit.show(state.shown.height)}</text>
   <text class="measure" x="-36" y={-@height / 2.0} dy="1.3em">

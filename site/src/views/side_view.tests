@@ -1,41 +1,64 @@
 import test_tabs { BrowserTab, css, open_blank_tab, open_tab }
 import ../fixtures { at, fixed_at, hall, near_light, sam }
 import ../page_helpers { open_with }
-import ../plan { Light, Plan, Traveler }
+import ../plan { Light, Plan, Shelf, Traveler }
 import ../units { cm }
 
 with test_tabs
 
 test "the screen, the shelf, the arcs and the sight lines are drawn to scale" {
   tab = open_with(fixed_at(at(120, 30)))
-  expect tab.attribute(css(".glass"), "points") == "-5,-128.7 5,-111.3"
-  expect tab.attribute(css(".shelf"), "y") == "-80"
-    and tab.attribute(css(".shelf"), "width") == "20"
+  expect tab.attribute(css(".side-view .glass"), "points") == "-5,-128.7 5,-111.3"
+  expect tab.attribute(css(".side-view .shelf"), "y") == "-80"
+    and tab.attribute(css(".side-view .shelf"), "width") == "20"
   expect tab.attribute(css(".lamp"), "x") == "80" and tab.attribute(css(".lamp"), "width") == "40"
   expect tab.attribute(css(".hole"), "cy") == "-120"
   expect tab.attribute(css(".incoming"), "points") == "-5,-128.7 80,-300 120,-300 5,-111.3"
-  expect tab.attribute(css(".person-1 .sight"), "points") == "-5,-128.7 40,-160 5,-111.3"
+  expect tab.attribute(css(".side-view .person-1 .sight"), "points") == "-5,-128.7 40,-160 5,-111.3"
   expect tab.texts(css(".measure")) == ["120 cm", "30° tilt"]
-  expect tab.count(css(".person-0 .wheel")) == 1 and tab.count(css(".wheel")) == 1
+  expect tab.count(css(".lineup .person-0 .wheel")) == 1 and tab.count(css(".lineup .wheel")) == 1
 
   // Sam's 60 cm, less 20 cm sideways, leave 56.57 cm around a shoulder at (40, 100).
-  expect tab.attribute(css(".person-0 .arc"), "d")
+  expect tab.attribute(css(".side-view .person-0 .arc"), "d")
     == "M5.6,-144.9 A56.6 56.6 0 0 0 -11.2,-124.1 A56.6 56.6 0 0 0 -16.5,-98"
 }
 
 test "a ray is drawn to the eye that sees glare, and only to that one" {
   tab = open_with(fixed_at(at(120, 30)))
-  expect tab.count(css(".glare")) == 1
-  expect (tab.attribute(css(".glare"), "points") else "").ends_with(" 40,-120")
+  expect tab.count(css(".side-view .glare")) == 1
+  expect (tab.attribute(css(".side-view .glare"), "points") else "").ends_with(" 40,-120")
   expect tab.texts(css(".side-view .name")) == ["Tia", "Sam is left out"]
 }
 
 test "the line that fails is marked" {
   tab = open_with(fixed_at(at(140, 0)))
-  expect tab.count(css(".side-view .unmet")) == 1 and tab.count(css(".person-0 .arc.unmet")) == 1
+  expect tab.count(css(".side-view .unmet")) == 1
+    and tab.count(css(".side-view .person-0 .arc.unmet")) == 1
   lower = open_with(fixed_at(at(120, 0)))
   expect lower.count(css(".side-view .unmet")) == 1
-    and lower.count(css(".person-1 .sight.unmet")) == 1
+    and lower.count(css(".side-view .person-1 .sight.unmet")) == 1
+}
+
+test "the room has one body, which is the first traveler who's left out, or else the first" {
+  (setting, person) = each((at(120, 17), 0), (at(120, 0), 1), (at(140, 0), 0), (at(85, 0), 0))
+  tab = open_with(fixed_at(setting))
+  expect tab.count(css(".side-view .figure")) == 1 and tab.count(css(".side-view .eye")) == 2
+  expect tab.count(css(".side-view .person-{person} .arm")) == 1
+}
+
+test "each traveler also has a picture of their own, with just their arm and their troubles" {
+  // The shelf is only in the way of Sam's arm, which can't get to the top either.
+  tab = open_with(Plan {
+    ..fixed_at(at(140, 0)),
+    shelf: Shelf { depth: 20 * cm, height: 116 * cm },
+  })
+
+  expect tab.texts(css(".lineup li")) == ["Sam is left out", "Tia"]
+  expect tab.count(css(".lineup .arm")) == 2
+  expect tab.count(css(".lineup .person-0 .arm[points^='40,-100 ']")) == 1
+  expect tab.count(css(".lineup .person-1 .arm[points^='40,-140 ']")) == 1
+  expect tab.count(css(".lineup .unmet")) == 2
+  expect tab.count(css(".lineup .person-0 .arc.unmet, .lineup .person-0 .shelf.unmet")) == 2
 }
 
 test "one traveler can be drawn alone, until they're removed" {
@@ -75,19 +98,19 @@ test "a drag that's interrupted puts the light back" {
 }
 
 test "a shelf that's in the way is marked" {
-  expect open_with(fixed_at(at(89, 0))).count(css(".shelf.unmet")) == 1
+  expect open_with(fixed_at(at(89, 0))).count(css(".side-view .shelf.unmet")) == 1
 }
 
 test "the case, the arms and the reflected light all meet the glass" {
   tab = open_with(fixed_at(at(120, 30)))
-  expect tab.count(css("[transform='translate(0 -120) rotate(-30)'] > .case")) == 1
-  expect tab.count(css(".person-0 .arm[points^='40,-100 '][points$=' -5,-128.7']")) == 1
-  expect tab.count(css(".person-1 .arm[points^='40,-140 '][points$=' -5,-128.7']")) == 1
+  expect tab.count(css(".side-view [transform='translate(0 -120) rotate(-30)'] > .case")) == 1
+  expect tab.count(css(".side-view .person-0 .arm[points^='40,-100 '][points$=' -5,-128.7']")) == 1
+  expect tab.count(css(".lineup .person-1 .arm[points^='40,-140 '][points$=' -5,-128.7']")) == 1
   expect tab.count(css(".reflected[points^='-5,-128.7 '][points$=' 5,-111.3']")) == 1
 
   // Upright, it's the bottom edge that's farther from Tia's shoulder.
   tab.type("Try a tilt", "0")
-  expect tab.count(css(".person-1 .arm[points$=' 0,-110']")) == 1
+  expect tab.count(css(".lineup .person-1 .arm[points$=' 0,-110']")) == 1
 }
 
 fn top_of_picture(tab: BrowserTab) -> F64 {
