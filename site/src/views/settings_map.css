@@ -6,8 +6,12 @@ text { fill: var(--muted-foreground); font-size: 13px; text-anchor: middle; }
 .height-tick { text-anchor: end; }
 .rule { fill: none; stroke: var(--border); }
 
-.zone { fill: var(--need); fill-opacity: 0.13; }
-.zone.need-room { fill-opacity: 0.45; }
+.stripe { fill: color-mix(in srgb, var(--need) 50%, var(--card)); }
+:is(.zone, .zone-key).need-reach { fill: url(#stripes-reach); }
+:is(.zone, .zone-key).need-sight { fill: url(#stripes-sight); }
+:is(.zone, .zone-key).need-glare { fill: url(#stripes-glare); }
+:is(.zone, .zone-key).need-shelf { fill: url(#stripes-shelf); }
+:is(.zone, .zone-key).need-room { fill: color-mix(in srgb, var(--need) 35%, var(--card)); }
 .shaded, .key-shaded { --shade: var(--suits-all); }
 .partial { --shade: var(--suits-some); }
 .shaded { fill: var(--shade); }
@@ -34,7 +38,7 @@ text { fill: var(--muted-foreground); font-size: 13px; text-anchor: middle; }
 .key-shaded { height: 0.9em; background: var(--shade); }
 .key-dot { width: 0.7em; height: 0.7em; border: 1px solid; border-radius: 50%; }
 .key-kiosk { width: 0.9em; height: 0.9em; border: 2px solid var(--foreground); }
-.key-zone { height: 0.9em; background: var(--need); opacity: 0.45; }
+.key-zone { width: 24px; height: 16px; outline: 1px solid var(--border); }
 
 @media (max-width: 30rem) {
   text { font-size: 14.5px; }

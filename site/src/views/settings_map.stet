@@ -8,7 +8,7 @@ import ../picking { pick_setting }
 import ../state
 import ../survey { Bounds, Survey }
 import ../units { Unit }
-import ../verdict { passes }
+import ../verdict { Need, passes }
 import ../wording { describe_shading }
 import ./edge_list { EdgeList }
 
@@ -41,6 +41,7 @@ pub view SettingsMap() {
       }
       on.pointercancel={@is_pressed = false}
     >
+      <Hatching/>
       <Axes bounds={state.survey.bounds} unit={state.unit}/>
       <Shading survey={state.survey}/>
       <MountDots bounds={state.survey.bounds}/>
@@ -80,8 +81,36 @@ view Axes(bounds: Bounds, unit: Unit) {
   </text>
 }
 
+// Each need's stripes run their own way. Tints would mix into other colors where they overlap.
+table stripe_angle(need: Need) -> Int? {
+  :reach => 45
+  :sight => -45
+  :glare => 90
+  :shelf => 0
+  :room  => none
+}
+
+view Hatching() {
+  <defs>
+    for need in Need.all {
+      angle = stripe_angle(need) else continue
+      <pattern
+        id="stripes-{need.name}"
+        class="need-{need.name}"
+        width="12"
+        height="12"
+        patternUnits="userSpaceOnUse"
+        patternTransform="rotate({angle})"
+      >
+        <rect class="stripe" x="5" width="1.8" height="12"/>
+      </pattern>
+    }
+  </defs>
+}
+
 view Shading(survey: Survey) {
-  for zone in survey.zones {
+  // The room's zone is solid, so it goes under the stripes.
+  for zone in survey.zones.sorted_by(it => it.need != :room) {
     <path class="zone need-{zone.need.name}" d={chart_path(survey.bounds, zone.region.patches)}/>
   }
   <path
@@ -154,7 +183,12 @@ view Legend(survey: Survey) {
   <ul class="legend">
     <li>"Fails on:"</li>
     for zone in survey.zones {
-      <li><i class="key-zone need-{zone.need.name}"></i>{zone.need.label}</li>
+      <li>
+        <svg class="key-zone" viewBox="0 0 24 16" aria-hidden="true">
+          <rect class="zone-key need-{zone.need.name}" width="24" height="16"/>
+        </svg>
+        {zone.need.label}
+      </li>
     }
   </ul>
 }

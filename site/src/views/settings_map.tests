@@ -35,6 +35,16 @@ test "each part of the map is painted for what happens there" {
   expect not is_painted(tab, ".zone.need-shelf", 93.6, 0.1)
 }
 
+test "four needs have stripes that run their own way, over the room's solid zone" {
+  tab = open_tab("/")
+  turns = ["reach", "sight", "glare", "shelf"].filter_map(need => {
+    tab.attribute(css("#stripes-{need}.need-{need}"), "patternTransform")
+  })
+
+  expect turns == ["rotate(45)", "rotate(-45)", "rotate(90)", "rotate(0)"]
+  expect tab.count(css(".zone.need-room ~ .zone")) == 4 and tab.count(css(".zone-key")) == 5
+}
+
 test "there's a dot for each of the mount's settings, and a star on the suggestion" {
   tab = open_tab("/")
   expect tab.count(css(".dot")) == 45 and tab.count(css(".dot.passes")) == 3
