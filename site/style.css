@@ -16,7 +16,7 @@
   --shelf: light-dark(#66748a, #93a0b2);
   --case: light-dark(#1d2733, #c9d2de);
   --suits-all: light-dark(#74dba3, #1f8554);
-  --suits-some: light-dark(#dfe8d0, #48523a);
+  --suits-some: light-dark(#a8e6c4, #24604a);
 }
 
 .need-reach { --need: light-dark(#c8326b, #ff85b1); }
