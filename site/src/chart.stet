@@ -1,6 +1,6 @@
 // Where each setting is drawn on the map.
 import ./kiosk { Point }
-import ./plan { Setting }
+import ./plan { Mount, Setting }
 import ./survey { Bounds }
 import ./units { Limits, Unit }
 
@@ -34,6 +34,25 @@ pub fn chart_path(bounds: Bounds, lines: [List<Setting>]) -> Text {
 
   path
 }
+
+// How far apart the mount's dots usually are, across or down, whichever is less.
+pub fn dot_spacing(bounds: Bounds, mount: Mount) -> F64 {
+  min(
+    usual_gap(mount.stops.map(it => Int(it)), bounds.tilts),
+    usual_gap(mount.holes.map(it => Int(it)), bounds.heights),
+  )
+}
+
+// It's the median, so that two stops that happen to be close don't shrink every dot.
+fn usual_gap(stops: [Int], range: Limits) -> F64 {
+  rising = stops.sorted()
+  gaps =
+    List.filled_by(rising.size - 1, i => rising[i + 1] - rising[i]).filter(it => it > 0).sorted()
+  if gaps.is_empty() { plot_size } else { F64(gaps[gaps.size / 2]) / range.span() * plot_size }
+}
+
+expect usual_gap([50, 0, 1, 100, 100], Limits { low: 0, high: 436 }).is_near(49.0, 1e-9)
+expect usual_gap([7], Limits { low: 0, high: 10 }) == plot_size
 
 // Round numbers of the unit, for an axis.
 pub fn ticks(range: Limits, unit: Unit) -> List<Int> {

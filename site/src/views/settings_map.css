@@ -21,6 +21,12 @@ text { fill: var(--muted-foreground); font-size: 13px; text-anchor: middle; }
 
 .dot { fill: var(--card); stroke: var(--muted-foreground); }
 .dot.passes { fill: var(--foreground); stroke: var(--foreground); }
+
+/* They fade as a group, so the shading shows through even where they touch. */
+.specks { opacity: 0.55; }
+.specks .dot { fill: var(--muted-foreground); stroke: none; }
+.specks .dot.passes { fill: var(--foreground); stroke: var(--foreground); stroke-width: 0.6; }
+
 .cursor { fill: none; stroke: var(--foreground); stroke-width: 2; }
 .star { fill: var(--foreground); stroke: var(--card); stroke-linejoin: round; }
 .kiosk-mark rect { fill: none; stroke: var(--foreground); stroke-width: 2.5; }
@@ -37,6 +43,7 @@ text { fill: var(--muted-foreground); font-size: 13px; text-anchor: middle; }
 .legend + .legend { margin-top: -0.45rem; }
 .key-shaded { height: 0.9em; background: var(--shade); }
 .key-dot { width: 0.7em; height: 0.7em; border: 1px solid; border-radius: 50%; }
+.key-dot.speck { width: 3px; height: 3px; background: currentColor; }
 .key-kiosk { width: 0.9em; height: 0.9em; border: 2px solid var(--foreground); }
 .key-zone { width: 24px; height: 16px; outline: 1px solid var(--border); }
 

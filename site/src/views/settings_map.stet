@@ -1,7 +1,7 @@
 // The map of height against tilt.
 import ../chart {
-  chart_path, chart_point, chart_size, chart_x, chart_y, plot_bottom, plot_left, plot_size,
-  plot_top, ticks,
+  chart_path, chart_point, chart_size, chart_x, chart_y, dot_spacing, plot_bottom, plot_left,
+  plot_size, plot_top, ticks,
 }
 import ../kiosk { Point }
 import ../picking { pick_setting }
@@ -12,8 +12,12 @@ import ../verdict { Need, passes }
 import ../wording { describe_shading }
 import ./edge_list { EdgeList }
 
+// Dots that are closer than this are drawn as specks, since rings would hide the shading.
+const ring_spacing = 18.0
+
 pub view SettingsMap() {
   var is_pressed = false
+  live spacing = dot_spacing(state.survey.bounds, state.plan.mount)
 
   <section class="panel">
     <header>
@@ -44,12 +48,14 @@ pub view SettingsMap() {
       <Hatching/>
       <Axes bounds={state.survey.bounds} unit={state.unit}/>
       <Shading survey={state.survey}/>
-      <MountDots bounds={state.survey.bounds}/>
+      <MountDots bounds={state.survey.bounds} spacing={@spacing}/>
+      <Edges survey={state.survey}/>
+      <Star at={chart_point(state.survey.bounds, state.suggested)}/>
       <EdgeNumbers survey={state.survey}/>
       <PairMarks bounds={state.survey.bounds}/>
       <Cursor at={chart_point(state.survey.bounds, state.shown)}/>
     </svg>
-    <Legend survey={state.survey}/>
+    <Legend survey={state.survey} has_specks={@spacing < ring_spacing}/>
     <EdgeList/>
   </section>
 }
@@ -118,6 +124,9 @@ view Shading(survey: Survey) {
     class.partial={not survey.without.is_empty()}
     d={chart_path(survey.bounds, survey.shaded.patches)}
   />
+}
+
+view Edges(survey: Survey) {
   for i, edge in survey.edges key i {
     <path class="edge need-{edge.cause.need.name}" d={chart_path(survey.bounds, edge.lines())}/>
   }
@@ -135,18 +144,28 @@ view EdgeNumbers(survey: Survey) {
   }
 }
 
-view MountDots(bounds: Bounds) {
+view MountDots(bounds: Bounds, spacing: F64) {
   live settings = state.plan.mount.settings()
-  live radius = if @settings.size > 300 { 2.0 } else { 3.5 }
-  live best = chart_point(bounds, state.suggested)
+  live radius = if spacing < ring_spacing { max(spacing / 7.0, 0.8).round_to(1) } else { 3.5 }
 
-  for i, setting in @settings key i {
-    at = chart_point(bounds, setting)
-    <circle class="dot" class.passes={passes(state.plan, setting)} cx={at.x} cy={at.y} r={@radius}/>
-  }
+  <g class.specks={spacing < ring_spacing}>
+    for i, setting in @settings key i {
+      at = chart_point(bounds, setting)
+      <circle
+        class="dot"
+        class.passes={passes(state.plan, setting)}
+        cx={at.x}
+        cy={at.y}
+        r={@radius}
+      />
+    }
+  </g>
+}
+
+view Star(at: Point) {
   <path
     class="star"
-    transform="translate({@best.x} {@best.y})"
+    transform="translate({at.x} {at.y})"
     d="M0-10 2.9-4 9.5-3.1 4.8 1.5 5.9 8.1 0 5-5.9 8.1-4.8 1.5-9.5-3.1-2.9-4z"
   />
 }
@@ -166,7 +185,7 @@ view PairMarks(bounds: Bounds) {
   }
 }
 
-view Legend(survey: Survey) {
+view Legend(survey: Survey, has_specks: Bool) {
   <ul class="legend">
     if not survey.shaded.patches.is_empty() {
       <li>
@@ -174,7 +193,7 @@ view Legend(survey: Survey) {
         "Suits {describe_shading(survey.without)}"
       </li>
     }
-    <li><i class="key-dot"></i>"On the mount"</li>
+    <li><i class="key-dot" class.speck={has_specks}></i>"On the mount"</li>
     <li>
       "★ " if passes(state.plan, state.suggested) { "Suggested" } else { "Closest" }
     </li>

@@ -56,6 +56,17 @@ test "there's a dot for each of the mount's settings, and a star on the suggesti
   expect tab.texts(css(".height-tick")) == ["35", "40", "45", "50"]
 }
 
+test "with 60 holes and 60 stops, the dots leave nine tenths of the shading bare" {
+  set_time_limit(120s)
+  tab = open_tab("/")
+  expect tab.count(css(".dot[r='3.5']")) == 45 and tab.count(css(".specks")) == 0
+  enter(tab, "Hole heights (cm)", "80 to 139 by 1")
+  enter(tab, "Tilt stops (°)", "0 to 59 by 1")
+
+  // They're 6.3 apart each way, so each covers 2.5 of its 40 square units.
+  expect tab.count(css(".specks .dot[r='0.9']")) == 3600 and tab.count(css(".specks ~ .edge")) == 4
+}
+
 test "each edge is explained, and follows the plan" {
   tab = open_tab("/")
   expect tab.texts(css(".edges li")) == [
