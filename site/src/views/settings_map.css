@@ -12,6 +12,7 @@ text { fill: var(--muted-foreground); font-size: 13px; text-anchor: middle; }
 :is(.zone, .zone-key).need-glare { fill: url(#stripes-glare); }
 :is(.zone, .zone-key).need-shelf { fill: url(#stripes-shelf); }
 :is(.zone, .zone-key).need-room { fill: color-mix(in srgb, var(--need) 35%, var(--card)); }
+.outline { fill: none; stroke: color-mix(in srgb, var(--need) 60%, var(--card)); stroke-width: 1.2; }
 .shaded, .key-shaded { --shade: var(--suits-all); }
 .partial { --shade: var(--suits-some); }
 .shaded { fill: var(--shade); }

@@ -5,6 +5,7 @@ import ../chart {
 }
 import ../kiosk { Point }
 import ../picking { pick_setting }
+import ../plan { Setting }
 import ../state
 import ../survey { Bounds, Survey }
 import ../units { Unit }
@@ -118,6 +119,9 @@ view Shading(survey: Survey) {
   // The room's zone is solid, so it goes under the stripes.
   for zone in survey.zones.sorted_by(it => it.need != :room) {
     <path class="zone need-{zone.need.name}" d={chart_path(survey.bounds, zone.region.patches)}/>
+    // A zone may be thin enough to fit between two stripes.
+    outline: List<List<Setting>> = zone.region.outline.map(it => [it.from.inside, it.to.inside])
+    <path class="outline need-{zone.need.name}" d={chart_path(survey.bounds, outline)}/>
   }
   <path
     class="shaded"
@@ -203,8 +207,8 @@ view Legend(survey: Survey, has_specks: Bool) {
     <li>"Fails on:"</li>
     for zone in survey.zones {
       <li>
-        <svg class="key-zone" viewBox="0 0 24 16" aria-hidden="true">
-          <rect class="zone-key need-{zone.need.name}" width="24" height="16"/>
+        <svg class="key-zone" viewBox="0 0 36 24" aria-hidden="true">
+          <rect class="zone-key need-{zone.need.name}" width="36" height="24"/>
         </svg>
         {zone.need.label}
       </li>

@@ -43,6 +43,9 @@ test "four needs have stripes that run their own way, over the room's solid zone
 
   expect turns == ["rotate(45)", "rotate(-45)", "rotate(90)", "rotate(0)"]
   expect tab.count(css(".zone.need-room ~ .zone")) == 4 and tab.count(css(".zone-key")) == 5
+
+  // Nothing in the hall fails on the room, so that has no outline.
+  expect tab.count(css(".outline[d^='M']")) == 4
 }
 
 test "there's a dot for each of the mount's settings, and a star on the suggestion" {

@@ -9,7 +9,7 @@
 
 .lineup {
   display: grid;
-  grid-template-columns: repeat(auto-fit, minmax(6.2rem, 1fr));
+  grid-template-columns: repeat(auto-fit, minmax(5.6rem, 1fr));
   gap: 0.5rem;
   margin: 0;
   padding: 0;
