@@ -12,7 +12,8 @@ import ../wording {
 pub view WaysPanel() {
   if not state.has_room_for_ways { return }
 
-  <section class="panel ways" class.unneeded={state.has_passing_setting}>
+  // It takes the focus if the ways go from under it.
+  <section tabindex="-1" class="panel ways" class.unneeded={state.has_passing_setting}>
     <header>
       <h2>"Ways to suit everyone"</h2>
       <p class="muted" role="status">{summary(state.ways, state.is_light_held)}</p>
@@ -27,7 +28,8 @@ pub view WaysPanel() {
 }
 
 fn summary(ways: Ways?, is_light_held: Bool) -> Text {
-  found = ways else return if is_light_held { "Let go of the light." } else { "Working them out…" }
+  if is_light_held { return "Let go of the light to see them." }
+  found = ways else return "Working them out…"
   helping = found.remedies.size + (if found.pair is none { 0 } else { 1 })
   [
     "None of the four ways helps.",

@@ -264,3 +264,16 @@ test "ways that a drag calls for wait until the light is let go" {
   tab.pointer_up()
   expect way(tab, "light").starts_with("Change its distance from 150 cm to 120 cm")
 }
+
+test "a press on Apply that first enters what was typed doesn't apply the old way" {
+  set_time_limit(120s)
+  tab = open_with(Example.bag_shelf.plan())
+  tab.resize(1440, 1000)
+  wait(1s)
+  tab.type("Width (cm)", "50")
+  tab.point_at(apply_shelf, 10.0, 10.0)
+  tab.pointer_down()
+  wait(each(0s, 1s))
+  tab.pointer_up()
+  expect saved_plan(tab).screen.width == 50 * cm and saved_plan(tab).shelf.depth == 36 * cm
+}
