@@ -117,6 +117,9 @@ pub data Plan {
   view_limit: ViewLimit,
   shoulder_drop: Drop,
   travelers: List<Traveler>,
+
+  // The setting that the team wants. It outlasts edits, so it may be off the mount, or fail.
+  choice: Setting? = none,
 } where 1 <= travelers.size <= max_travelers
 
 pub Plan is Json
