@@ -10,7 +10,11 @@ pub fn can_choose(plan: Plan, setting: Setting) -> Bool {
   plan.mount.offers(setting) and passes(plan, setting)
 }
 
-// The setting that the page gives: the choice while it works, and otherwise the page's own pick.
-pub fn answer_for(plan: Plan) -> Setting {
-  if plan.choice is some(choice) and can_choose(plan, choice) { choice } else { suggest(plan) }
+// It's none if there's no choice, or if the plan has changed so that it doesn't work.
+pub fn working_choice(plan: Plan) -> Setting? {
+  choice = try plan.choice
+  if can_choose(plan, choice) { choice } else { none }
 }
+
+// The setting that the page gives.
+pub fn answer_for(plan: Plan) -> Setting { working_choice(plan) else suggest(plan) }

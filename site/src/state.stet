@@ -2,13 +2,13 @@
 import storage
 import worker
 import extra/undo
+import ./choice { answer_for, can_choose, with_choice, working_choice }
 import ./earlier { Earlier, add_earlier, remove_earlier }
 import ./examples { Example }
 import ./kiosk { Kiosk }
 import ./plan { Light, LightDistance, Plan, Setting }
 import ./remedy { Part, with_figure }
 import ./roster { read_plan }
-import ./suggestion { suggest }
 import ./survey { Survey }
 import ./units { Unit }
 import ./verdict { passes }
@@ -46,19 +46,21 @@ pub live plan: Plan = match @held_light {
 pub live is_saved_plan_unreadable = @saved_plan.is_unreadable
 pub live earlier_plans = @replaced.value
 pub live unit = if @uses_inches.value { Unit.inches } else { Unit.centimeters }
-pub live suggested = suggest(@plan)
-pub live survey = Survey(@plan, @suggested)
+pub live answer = answer_for(@plan)
+pub live survey = Survey(@plan, @answer)
 
 // The setting in the side view. A trial lapses if a change to the mount leaves it off the map.
 pub live shown = if @trial is some(trial) and @survey.bounds.has(trial) {
   trial
 } else {
-  @suggested
+  @answer
 }
 
 pub live kiosk = Kiosk(@plan, @shown)
 
-pub live has_passing_setting = passes(@plan, @suggested)
+pub live has_passing_setting = passes(@plan, @answer)
+pub live is_answer_chosen = working_choice(@plan) is not none
+pub live can_choose_shown = can_choose(@plan, @shown)
 
 // The ways are above the side view, which would jump if their room came or went during a drag.
 var had_room_before_drag = false
@@ -149,9 +151,16 @@ pub fn redo_change() {
   if @history.redo(edit restored) { @saved_plan.set(restored) }
 }
 
-// Picking the suggestion goes back to following it.
+// Picking the answer goes back to following it.
 pub fn try_setting(setting: Setting) {
-  @trial = if setting == @suggested { none } else { setting }
+  @trial = if setting == @answer { none } else { setting }
 }
 
 pub fn end_trial() { @trial = none }
+
+pub fn choose_shown() {
+  save(with_choice(@saved_plan.value, @shown))
+  end_trial()
+}
+
+pub fn clear_choice() { save(with_choice(@saved_plan.value, none)) }

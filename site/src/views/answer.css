@@ -12,4 +12,5 @@
 .answer > :global(svg) { flex: none; width: 1.9rem; height: 1.9rem; color: var(--tone); }
 h2 { margin: 0 0 0.15rem; font-size: 1.45rem; line-height: 1.3; }
 p { margin: 0; }
+button { margin-top: 0.5rem; border: 1px solid var(--tone); background: var(--card); }
 ul { margin: 0.3rem 0 0; padding-inline-start: 1.1rem; }

@@ -1,4 +1,4 @@
-// The suggestion, or who is left out of the closest setting.
+// The team's choice or the suggestion, or who is left out of the closest setting.
 import icons { Icon }
 import ../kiosk { Kiosk }
 import ../state
@@ -6,7 +6,7 @@ import ../verdict { left_out, passes }
 import ../wording { describe_setting, list_names, list_troubles }
 
 pub view Answer() {
-  live excluded = left_out(state.plan, state.suggested)
+  live excluded = left_out(state.plan, state.answer)
 
   <section
     id="answer"
@@ -25,28 +25,40 @@ view Suggestion() {
 
   <Icon name={icons.circle_check}/>
   <div>
-    <h2>"Mount it {describe_setting(state.suggested, state.unit)}"</h2>
+    <h2>"Mount it {describe_setting(state.answer, state.unit)}"</h2>
     <p>
       "Everyone listed can see and touch the whole screen without glare at "
       "{@passing} of the mount's {@settings.size.with_noun("setting", "settings")}."
-      if @passing > 1 { " This one has the most room to spare." }
+      if state.is_answer_chosen {
+        " You chose this one."
+      } else if @passing > 1 {
+        " This one has the most room to spare."
+      }
     </p>
+    <Choice/>
   </div>
 }
 
 view Closest(names: Str) {
-  live troubles =
-    list_troubles(Kiosk(state.plan, state.suggested), state.plan.travelers, state.unit)
+  live troubles = list_troubles(Kiosk(state.plan, state.answer), state.plan.travelers, state.unit)
 
   <Icon name={icons.triangle_alert}/>
   <div>
     <h2>"No setting on this mount suits everyone"</h2>
     <p>
-      "The closest is {describe_setting(state.suggested, state.unit)}. "
+      "The closest is {describe_setting(state.answer, state.unit)}. "
       <strong>"It leaves out {names}."</strong>
     </p>
     <ul>
       for i, trouble in @troubles key i { <li>{trouble}</li> }
     </ul>
+    <Choice/>
   </div>
+}
+
+// When the button goes, the focus stays in the answer.
+view Choice() {
+  if state.plan.choice is none { return }
+
+  <button class="screen-only" on.click={state.clear_choice()}>"Clear our choice"</button>
 }

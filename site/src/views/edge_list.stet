@@ -13,7 +13,7 @@ pub view EdgeList() {
       <p>
         "Nothing on the map suits everyone. The green area suits {describe_shading(@survey.without)}."
       </p>
-    } else if not passes(state.plan, state.suggested) {
+    } else if not passes(state.plan, state.answer) {
       <p>"The green area suits everyone, but the mount has no hole and tilt stop inside it."</p>
     }
     <ol>

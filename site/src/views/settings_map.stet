@@ -23,7 +23,7 @@ pub view SettingsMap() {
   <section class="panel">
     <header>
       <h2>"Height against tilt"</h2>
-      if state.shown == state.suggested {
+      if state.shown == state.answer {
         <small class="muted screen-only">"Click to try a setting"</small>
       } else {
         <button class="small screen-only" on.click={state.end_trial()}>"Back to the ★"</button>
@@ -51,7 +51,7 @@ pub view SettingsMap() {
       <Shading survey={state.survey}/>
       <MountDots bounds={state.survey.bounds} spacing={@spacing}/>
       <Edges survey={state.survey}/>
-      <Star at={chart_point(state.survey.bounds, state.suggested)}/>
+      <Star at={chart_point(state.survey.bounds, state.answer)}/>
       <EdgeNumbers survey={state.survey}/>
       <PairMarks bounds={state.survey.bounds}/>
       <Cursor at={chart_point(state.survey.bounds, state.shown)}/>
@@ -189,6 +189,12 @@ view PairMarks(bounds: Bounds) {
   }
 }
 
+table name_of_star(is_passing: Bool, is_chosen: Bool) -> Str {
+  true  | true  => "Chosen"
+  true  | false => "Suggested"
+  false | _     => "Closest"
+}
+
 view Legend(survey: Survey, has_specks: Bool) {
   <ul class="legend">
     if not survey.shaded.patches.is_empty() {
@@ -198,9 +204,7 @@ view Legend(survey: Survey, has_specks: Bool) {
       </li>
     }
     <li><i class="key-dot" class.speck={has_specks}></i>"On the mount"</li>
-    <li>
-      "★ " if passes(state.plan, state.suggested) { "Suggested" } else { "Closest" }
-    </li>
+    <li>"★ {name_of_star(state.has_passing_setting, state.is_answer_chosen)}"</li>
     if state.ways?.pair is not none { <li><i class="key-kiosk"></i>"Kiosks A and B"</li> }
   </ul>
   <ul class="legend">

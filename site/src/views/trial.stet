@@ -1,4 +1,4 @@
-// Sliders for trying a setting, and how that setting turns out.
+// Sliders for trying a setting, how that setting turns out, and the button that chooses it.
 import ../picking { Way, step_along }
 import ../plan { Setting }
 import ../state
@@ -24,8 +24,32 @@ pub view Trial() {
       unit={:degrees}
       on.slide={state.try_setting(Setting { ..state.shown, tilt: value })}
     />
+    <div class="row use">
+      if state.shown == state.answer {
+        <small class="muted">"To choose another setting, try it first."</small>
+      } else {
+        <UseSetting/>
+      }
+    </div>
   </div>
   <Outcome/>
+}
+
+view UseSetting() {
+  // The button goes with the trial, so the answer takes the focus.
+  <button
+    class="primary"
+    disabled={not state.can_choose_shown}
+    on.click={
+      Window.focus("answer")
+      state.choose_shown()
+    }
+  >
+    "Use this setting"
+  </button>
+  if not state.can_choose_shown {
+    <small class="muted">"It has to be on the mount, and suit everyone."</small>
+  }
 }
 
 view Outcome() {

@@ -1,0 +1,189 @@
+// Choosing a setting and clearing it, from the page.
+import test_tabs { BrowserTab, css, open_blank_tab, open_tab }
+import ./choice { with_choice }
+import ./fixtures { at, hall }
+import ./page_helpers { enter, open_with, saved_plan }
+
+with test_tabs
+
+const use = "Use this setting"
+const clear = "Clear our choice"
+const chosen = "You chose this one."
+const roomiest = "This one has the most room to spare."
+
+// The sliders count half units.
+fn try_at(tab: BrowserTab, centimeters: Int, degrees: Int) {
+  tab.type("Try a height", "{2 * centimeters}")
+  tab.type("Try a tilt", "{2 * degrees}")
+}
+
+fn hall_with_choice() -> BrowserTab {
+  tab = open_tab("/")
+  try_at(tab, 110, 20)
+  tab.click(use)
+  tab
+}
+
+fn answer(tab: BrowserTab) -> List<Text> { tab.texts(css(".answer h2, .answer p")) }
+
+fn mount_it(centimeters: Int, degrees: Int, passing: Int, why: Str, of: Int = 45) -> List<Text> {
+  [
+    "Mount it {centimeters} cm high, tilted {degrees}°",
+    "Everyone listed can see and touch the whole screen without glare at {passing} of the "
+      + "mount's {of} settings. {why}",
+  ]
+}
+
+// The side view's setting, which has to be the table's too.
+fn shown(tab: BrowserTab) -> Text {
+  [height, tilt] = tab.texts(css(".measure")) else panic("the side view has two measures")
+  expect tab.texts(css(".margins h2"))
+    == ["Each traveler at {height} high, tilted {tilt.replace(" tilt", "")}"]
+  "{height}, {tilt}"
+}
+
+// The hall's map runs from -5° to 50° and from 85 to 135 cm, over 436 units each way.
+const star_at_105_20 = "translate(250.2 273.6)"
+const star_at_110_20 = "translate(250.2 230)"
+
+// Where the star is, and what the legend calls it.
+fn star(tab: BrowserTab) -> Text {
+  name = tab.texts(css(".legend li")).filter(it => it.starts_with("★")).join("")
+  "{tab.attribute(css(".star"), "transform") else panic("the star has a place")} {name}"
+}
+
+test "a setting that's being tried can be made the answer" {
+  tab = open_tab("/")
+  expect answer(tab) == mount_it(105, 20, 3, roomiest)
+  expect not tab.is_visible(use) and not tab.is_visible(clear)
+  try_at(tab, 110, 20)
+  expect answer(tab) == mount_it(105, 20, 3, roomiest) and not tab.is_visible(clear)
+  margins = tab.texts(css(".margin"))
+  tab.click(use)
+  expect answer(tab) == mount_it(110, 20, 3, chosen) and shown(tab) == "110 cm, 20° tilt"
+
+  // They're Maya's glare and Jonas's reach.
+  expect tab.texts(css(".margin")) == margins
+  expect margins[2] == "0.9° clear" and margins[10] == "7.1 cm to spare"
+  expect star(tab) == "{star_at_110_20} ★ Chosen"
+  expect not tab.is_visible(use) and not tab.is_visible("Back to the ★")
+  expect saved_plan(tab) == with_choice(hall, at(110, 20))
+}
+
+test "choosing and clearing are each one step of Undo" {
+  tab = hall_with_choice()
+  tab.click("Undo")
+  expect answer(tab) == mount_it(105, 20, 3, roomiest) and tab.is_disabled("Undo")
+  expect shown(tab) == "105 cm, 20° tilt"
+  tab.click("Redo")
+  expect answer(tab) == mount_it(110, 20, 3, chosen)
+  tab.click(clear)
+  expect answer(tab) == mount_it(105, 20, 3, roomiest) and shown(tab) == "105 cm, 20° tilt"
+  expect star(tab) == "{star_at_105_20} ★ Suggested"
+  expect saved_plan(tab) == hall and not tab.is_visible(clear)
+  tab.click("Undo")
+  expect answer(tab) == mount_it(110, 20, 3, chosen)
+}
+
+test "a choice lasts through an edit that moves the page's own pick" {
+  tab = hall_with_choice()
+  enter(tab, "Viewing limit (°)", "55")
+  expect answer(tab) == mount_it(110, 20, 6, chosen)
+  tab.click(clear)
+  expect answer(tab) == mount_it(115, 10, 6, roomiest)
+}
+
+test "a trial leaves the choice alone, until it takes its place" {
+  tab = hall_with_choice()
+  try_at(tab, 120, 10)
+  expect shown(tab) == "120 cm, 10° tilt" and tab.texts(css(".margin"))[0] == "1.0 cm to spare"
+  expect answer(tab) == mount_it(110, 20, 3, chosen) and star(tab) == "{star_at_110_20} ★ Chosen"
+  tab.click(use)
+  expect answer(tab) == mount_it(120, 10, 3, chosen)
+  tab.click("Undo")
+  expect answer(tab) == mount_it(110, 20, 3, chosen)
+}
+
+test "the page's own pick can be chosen, and then stays put" {
+  tab = hall_with_choice()
+  try_at(tab, 105, 20)
+  tab.click(use)
+  expect answer(tab) == mount_it(105, 20, 3, chosen) and star(tab) == "{star_at_105_20} ★ Chosen"
+  enter(tab, "Distance (cm)", "60")
+  expect answer(tab) == mount_it(105, 20, 5, chosen)
+  tab.click(clear)
+  expect answer(tab) == mount_it(110, 20, 5, roomiest)
+}
+
+test "a trial ends back at the choice, and outlasts clearing it" {
+  tab = hall_with_choice()
+  try_at(tab, 120, 10)
+  tab.click("Back to the ★")
+  expect shown(tab) == "110 cm, 20° tilt" and not tab.is_visible(use)
+  try_at(tab, 120, 10)
+  try_at(tab, 110, 20)
+  tab.click(clear)
+  expect shown(tab) == "105 cm, 20° tilt"
+  tab.click("Undo")
+  try_at(tab, 120, 10)
+  tab.click(clear)
+  expect shown(tab) == "120 cm, 10° tilt" and answer(tab) == mount_it(105, 20, 3, roomiest)
+}
+
+test "the only setting that passes is still said to be chosen" {
+  tab = hall_with_choice()
+  enter(tab, "Hole heights (cm)", "110")
+  expect answer(tab) == mount_it(110, 20, 1, chosen, of: 5)
+}
+
+test "a setting that's off the mount, or leaves someone out, can't be chosen" {
+  tab = open_tab("/")
+  advice = "It has to be on the mount, and suit everyone."
+  for (centimeters, degrees) in [(107, 20), (110, 16), (115, 20)] {
+    try_at(tab, centimeters, degrees)
+    expect tab.is_disabled(use) and tab.is_visible(advice)
+  }
+
+  try_at(tab, 110, 20)
+  expect tab.is_enabled(use) and not tab.is_visible(advice)
+}
+
+test "both buttons work by keyboard, and leave the focus on the answer" {
+  set_time_limit(120s)
+  tab = open_tab("/")
+  for _ in 0..10 { tab.press_in("Try a height", "right") }
+  for _ in 0..2 { tab.press("tab") }
+  expect tab.is_focused(use)
+  key = each("enter", "space")
+  tab.press(key)
+  expect answer(tab) == mount_it(110, 20, 3, chosen) and tab.is_focused(css(".answer"))
+  tab.press("tab")
+  expect tab.is_focused(clear)
+  tab.press(key)
+  expect answer(tab) == mount_it(105, 20, 3, roomiest) and tab.is_focused(css(".answer"))
+}
+
+test "both buttons work on a phone" {
+  set_time_limit(120s)
+  tab = open_blank_tab()
+  tab.add_touch_screen()
+  tab.resize(360, 740)
+  tab.visit("/")
+  try_at(tab, 110, 20)
+  expect not tab.overflows_horizontally(css("html"))
+  tab.tap(use)
+  expect answer(tab) == mount_it(110, 20, 3, chosen) and not tab.overflows_horizontally(css("html"))
+  tab.tap(clear)
+  expect answer(tab) == mount_it(105, 20, 3, roomiest)
+}
+
+test "in one column, the map keeps still under the pointer when the button comes" {
+  set_time_limit(120s)
+  tab = open_tab("/")
+  tab.resize(each(360, 600), 2000)
+  before = tab.bounding_box(css(".map"))
+  for (centimeters, degrees) in [(110, 20), (107, 20)] {
+    try_at(tab, centimeters, degrees)
+    expect tab.is_visible(use) and tab.bounding_box(css(".map")) == before
+  }
+}
