@@ -187,3 +187,77 @@ test "in one column, the map keeps still under the pointer when the button comes
     expect tab.is_visible(use) and tab.bounding_box(css(".map")) == before
   }
 }
+
+fn open_copied_link(tab: BrowserTab) -> BrowserTab {
+  tab.click("Copy link")
+  link = tab.copied() else panic("a link was copied")
+  open_tab("/#{link.cut('#').1 else panic("a link has a plan")}", browser: "another")
+}
+
+test "a choice lasts through a reload, a link and a change of units" {
+  tab = hall_with_choice()
+  tab.reload()
+  expect answer(tab) == mount_it(110, 20, 3, chosen)
+
+  // A trial isn't part of the link.
+  try_at(tab, 120, 10)
+  other = open_copied_link(tab)
+  expect answer(other) == mount_it(110, 20, 3, chosen) and shown(other) == "110 cm, 20° tilt"
+  other.click("in")
+  expect answer(other)[0] == "Mount it 43.31 in high, tilted 20°"
+
+  // The hole at 110 cm is typed back as it's shown, which is rounded.
+  enter(other, "Hole heights (in)", "41.34, 43.31, 50")
+  other.click("cm")
+  expect answer(other) == mount_it(110, 20, 2, chosen, of: 15)
+}
+
+test "a choice goes into Earlier plans with its plan, and not into an example" {
+  tab = hall_with_choice()
+  tab.click("Examples")
+  tab.click("A high ceiling")
+  expect answer(tab)[0] == "Mount it 120 cm high, tilted 10°" and answer(tab)[1].ends_with(roomiest)
+  expect not tab.is_visible(clear)
+  tab.reload()
+  tab.click("Earlier plans")
+  tab.click(css("[role=menuitem] span", text: "Plan 1: 34 × 27 cm, 3 travelers"))
+  expect answer(tab) == mount_it(110, 20, 3, chosen)
+}
+
+// The hall, as the page wrote it before there were choices.
+const old_hall = `{"screen":{"width":3400,"height":2700},"shelf":{"depth":2200,"height":8000},`
+  + `"mount":{"holes":[9000,9500,10000,10500,11000,11500,12000,12500,13000],`
+  + `"stops":[0,1000,2000,3000,4000]},"light":{"distance":9000,"height":27000,"width":6000},`
+  + `"view_limit":5000,"shoulder_drop":2000,"travelers":[`
+  + `{"name":"Maya","posture":"seated","eye_height":11500,"reach":6500,"gap":2400},`
+  + `{"name":"Lin","posture":"standing","eye_height":14600,"reach":6400,"gap":1400},`
+  + `{"name":"Jonas","posture":"standing","eye_height":18200,"reach":8800,"gap":2800}]}`
+
+test "a link from before there were choices opens with none, even over a choice" {
+  tab = if each(true, false) { hall_with_choice() } else { open_blank_tab() }
+  tab.visit("/#plan={old_hall}")
+  expect answer(tab) == mount_it(105, 20, 3, roomiest) and not tab.is_visible(clear)
+  expect not tab.is_visible("That link is damaged, so the plan hasn't changed.")
+}
+
+test "so do a saved plan and an earlier plan" {
+  tab = open_blank_tab()
+  tab.store(:local, "plan", old_hall.replace("5000", "5500"))
+  tab.store(:local, "earlier_plans", "[{old_hall}]")
+  tab.visit("/")
+  expect answer(tab) == mount_it(115, 10, 6, roomiest) and not tab.is_visible(clear)
+  tab.click("Earlier plans")
+  tab.click(css("[role=menuitem] span", text: "Plan 1: 34 × 27 cm, 3 travelers"))
+  expect answer(tab) == mount_it(105, 20, 3, roomiest) and not tab.is_visible(clear)
+}
+
+test "two tabs share the choice, and keep each other's edits" {
+  first = open_tab("/")
+  second = open_tab("/")
+  try_at(first, 110, 20)
+  enter(second, "Viewing limit (°)", "55")
+  first.click(use)
+  expect answer(second) == mount_it(110, 20, 6, chosen) and second.is_disabled("Undo")
+  second.click(clear)
+  expect answer(first) == mount_it(115, 10, 6, roomiest)
+}
