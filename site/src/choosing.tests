@@ -1,7 +1,7 @@
 // Choosing a setting and clearing it, from the page.
 import test_tabs { BrowserTab, css, open_blank_tab, open_tab }
 import ./choice { with_choice }
-import ./fixtures { at, hall }
+import ./fixtures { at, far_light, hall }
 import ./page_helpers { enter, open_with, saved_plan }
 
 with test_tabs
@@ -260,4 +260,59 @@ test "two tabs share the choice, and keep each other's edits" {
   expect answer(second) == mount_it(110, 20, 6, chosen) and second.is_disabled("Undo")
   second.click(clear)
   expect answer(first) == mount_it(115, 10, 6, roomiest)
+}
+
+fn unused(setting: Str, reason: Str) -> Text {
+  "Your choice, {setting}, {reason}. It's kept, and will be the answer if it works again."
+}
+
+test "a choice that an edit spoils isn't the answer until it works again" {
+  set_time_limit(120s)
+  (field, spoiled, mended, reason) = each(
+    ("Distance (cm)", "100", "90", "leaves out Maya"),
+    ("Hole heights (cm)", "90, 95, 100, 105, 111, 115, 120, 125, 130", "90 to 130 by 5", off_mount),
+  )
+
+  tab = hall_with_choice()
+  enter(tab, field, spoiled)
+  expected = mount_it(105, 20, 2, roomiest) + [unused("110 cm high, tilted 20°", reason)]
+  expect answer(tab) == expected and answer(open_copied_link(tab)) == expected
+  expect star(tab) == "{star_at_105_20} ★ Suggested" and shown(tab) == "105 cm, 20° tilt"
+  tab.reload()
+  enter(tab, field, mended)
+  expect answer(tab) == mount_it(110, 20, 3, chosen)
+}
+
+const off_mount = "isn't on this mount"
+
+test "a choice that doesn't work can be cleared or replaced" {
+  // Only a link or an edit could have this one, which is off the map as well.
+  tab = open_with(with_choice(hall, at(220, 90)))
+  expect answer(tab)
+    == mount_it(105, 20, 3, roomiest) + [unused("220 cm high, tilted 90°", off_mount)]
+  tab.click(clear)
+  expect answer(tab) == mount_it(105, 20, 3, roomiest)
+  tab.click("Undo")
+  try_at(tab, 110, 20)
+  tab.click(use)
+  expect answer(tab) == mount_it(110, 20, 3, chosen)
+}
+
+test "if no setting passes, the closest is still given, even if it's the choice" {
+  set_time_limit(120s)
+  (choice, named, reason) = each(
+    (at(110, 10), "110 cm high, tilted 10°", "leaves out Jonas"),
+    (at(90, 0), "90 cm high, tilted 0°", "leaves out Maya, Lin and Jonas"),
+  )
+
+  tab = open_with(with_choice(far_light, choice))
+  expect answer(tab) == [
+    "No setting on this mount suits everyone",
+    "The closest is 110 cm high, tilted 10°. It leaves out Jonas.",
+    unused(named, reason),
+  ]
+
+  expect star(tab).ends_with("★ Closest") and shown(tab) == "110 cm, 10° tilt"
+  tab.click(clear)
+  expect saved_plan(tab) == far_light
 }

@@ -4,7 +4,7 @@ import ./kiosk { Kiosk }
 import ./plan { Plan, Setting, Traveler }
 import ./remedy { Part, figures_to_try }
 import ./units { Unit }
-import ./verdict { Need }
+import ./verdict { Need, left_out }
 
 pub fn describe_setting(setting: Setting, unit: Unit) -> Text {
   "{unit.show(setting.height)} high, tilted {Unit.degrees.show(setting.tilt)}"
@@ -19,6 +19,17 @@ pub fn list_names(travelers: [Traveler]) -> Text {
   claim every traveler in travelers { result.contains(traveler.name) }
 
   join_with_and(travelers.map(it => it.name))
+}
+
+// Says why a choice isn't the answer.
+pub fn describe_unused_choice(plan: Plan, choice: Setting, unit: Unit) -> Text {
+  reason = if plan.mount.offers(choice) {
+    "leaves out {list_names(left_out(plan, choice))}"
+  } else {
+    "isn't on this mount"
+  }
+
+  "Your choice, {describe_setting(choice, unit)}, {reason}."
 }
 
 pub fn describe_shading(without: [Traveler]) -> Text {

@@ -13,4 +13,5 @@
 h2 { margin: 0 0 0.15rem; font-size: 1.45rem; line-height: 1.3; }
 p { margin: 0; }
 button { margin-top: 0.5rem; border: 1px solid var(--tone); background: var(--card); }
+.unused { margin-top: 0.5rem; padding-inline-start: 0.6rem; border-inline-start: 3px solid var(--fail); }
 ul { margin: 0.3rem 0 0; padding-inline-start: 1.1rem; }

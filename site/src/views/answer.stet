@@ -3,7 +3,7 @@ import icons { Icon }
 import ../kiosk { Kiosk }
 import ../state
 import ../verdict { left_out, passes }
-import ../wording { describe_setting, list_names, list_troubles }
+import ../wording { describe_setting, describe_unused_choice, list_names, list_troubles }
 
 pub view Answer() {
   live excluded = left_out(state.plan, state.answer)
@@ -58,7 +58,13 @@ view Closest(names: Str) {
 
 // When the button goes, the focus stays in the answer.
 view Choice() {
-  if state.plan.choice is none { return }
+  choice = state.plan.choice else return
 
+  if not state.is_answer_chosen {
+    <p class="unused">
+      <strong>{describe_unused_choice(state.plan, choice, state.unit)}</strong>
+      " It's kept, and will be the answer if it works again."
+    </p>
+  }
   <button class="screen-only" on.click={state.clear_choice()}>"Clear our choice"</button>
 }
