@@ -1,4 +1,5 @@
 // Finds the smallest change to one figure after which one of the mount's settings passes.
+import ./choice { answer_for, working_choice }
 import ./kiosk { Kiosk }
 import ./plan {
   Light, Plan, Screen, Setting, Shelf, depth_limits, light_distance_limits, side_limits,
@@ -84,7 +85,7 @@ pub fn figures_to_try(plan: Plan, part: Part, unit: Unit) -> List<Int> {
   figures
 }
 
-// A part's new figure, and the setting that would then be suggested.
+// A part's new figure, and the setting that would then be the answer.
 pub data Remedy { figure: Int, setting: Setting }
 
 // Each of the mount's settings leaves someone out.
@@ -113,7 +114,7 @@ pub fn find_remedy(plan: Plan, part: Part, unit: Unit) -> Remedy? {
     changed = with_figure(plan, part, remedy.figure)
     is_step(plan, part, unit, remedy.figure)
       and plan.mount.offers(remedy.setting)
-      and remedy.setting == suggest(changed)
+      and remedy.setting == answer_for(changed)
       and left_out(changed, remedy.setting).is_empty()
   }
 
@@ -129,8 +130,9 @@ pub fn find_remedy(plan: Plan, part: Part, unit: Unit) -> Remedy? {
   for i, figure in figures {
     invariant every tried in figures[..i] { is_stuck(with_figure(plan, part, tried)) }
 
-    setting = passing_suggestion(with_figure(plan, part, figure)) else continue
-    return Remedy { figure, setting }
+    changed = with_figure(plan, part, figure)
+    suggested = passing_suggestion(changed) else continue
+    return Remedy { figure, setting: working_choice(changed) else suggested }
   }
 
   none

@@ -1,3 +1,4 @@
+import ./choice { with_choice }
 import ./examples { Example }
 import ./fixtures {
   at, far_light, fixed_at, hall, likely_plan, narrow_view, near_light, sam, too_high, wide_plan,
@@ -24,6 +25,11 @@ test "inches have steps of their own" {
   expect remedies(Example.bag_shelf.plan(), unit: :inches)[0] == remedy(23 * inch / 2, at(110, 10))
   expect remedies(far_light, unit: :inches).map(it => it?.figure)
     == [none, some(19 * inch / 2), some(48 * inch)]
+}
+
+test "a remedy promises the choice if it would work again, and is otherwise the same" {
+  expect remedies(with_choice(far_light, at(120, 10)))
+    == [none, remedy(24 * cm, at(115, 10)), remedy(120 * cm, at(120, 10))]
 }
 
 fn has_passing(plan: Plan) -> Bool {
@@ -108,6 +114,11 @@ test "a remedy is the nearest step that works, and the ray tracer agrees that it
     expect find_remedy(plan, part, unit)
       == nearest.map(it => Remedy { figure: it.0, setting: suggest(it.1) })
     (figure, changed) = nearest else continue
+    for choice in plan.mount.settings() {
+      promised = if left_out(changed, choice).is_empty() { choice } else { suggest(changed) }
+      expect find_remedy(with_choice(plan, choice), part, unit) == remedy(figure, promised)
+    }
+
     expect with_figure(plan, part, figure) == changed
     setting = suggest(changed)
     for traveler in changed.travelers {

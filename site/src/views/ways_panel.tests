@@ -1,6 +1,7 @@
 import test_tabs { BrowserTab, css, open_tab, wait }
+import ../choice { with_choice }
 import ../examples { Example }
-import ../fixtures { far_light, hall, narrow_view, near_light, too_high }
+import ../fixtures { at, far_light, hall, narrow_view, near_light, too_high }
 import ../page_helpers { enter, open_with, saved_plan }
 import ../plan { Plan, Shelf }
 import ../units { cm }
@@ -103,6 +104,23 @@ test "Apply works by keyboard, ends a trial, and leaves the promised margin in t
   expect answer(tab) == "Mount it {promised}" and tab.is_focused(css(".answer"))
   expect tab.texts(css(".margins h2")) == ["Each traveler at {promised}"]
   expect tab.texts(css(".margin")).has(margin)
+}
+
+test "Apply keeps a choice, and the answer is still the setting that was promised" {
+  set_time_limit(120s)
+
+  // Moving the light brings this choice back, and a shorter touch area doesn't.
+  (name, button, promised, margin, is_chosen) = each(
+    ("touch_area", apply_touch_area, "115 cm high, tilted 10°", "0.1° clear", false),
+    ("light", apply_light, "120 cm high, tilted 10°", "0.9° clear", true),
+  )
+
+  tab = open_with(with_choice(far_light, at(120, 10)))
+  expect way(tab, name).contains("mount the screen {promised}. Tightest margin: {margin} ")
+  tab.click(button)
+  expect answer(tab) == "Mount it {promised}" and tab.texts(css(".margin")).has(margin)
+  expect tab.has_text(css(".answer"), "You chose this one.") == is_chosen
+  expect saved_plan(tab).choice == at(120, 10)
 }
 
 test "the only depth that works is offered" {
