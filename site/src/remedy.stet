@@ -1,10 +1,9 @@
 // Finds the smallest change to one figure after which one of the mount's settings passes.
-import ./choice { answer_for, working_choice }
+import ./choice { answer_for }
 import ./kiosk { Kiosk }
 import ./plan {
   Light, Plan, Screen, Setting, Shelf, depth_limits, light_distance_limits, side_limits,
 }
-import ./suggestion { suggest }
 import ./units { Limits, Unit, cm, inch }
 import ./verdict { left_out, suits }
 
@@ -130,19 +129,18 @@ pub fn find_remedy(plan: Plan, part: Part, unit: Unit) -> Remedy? {
   for i, figure in figures {
     invariant every tried in figures[..i] { is_stuck(with_figure(plan, part, tried)) }
 
-    changed = with_figure(plan, part, figure)
-    suggested = passing_suggestion(changed) else continue
-    return Remedy { figure, setting: working_choice(changed) else suggested }
+    setting = passing_answer(with_figure(plan, part, figure)) else continue
+    return Remedy { figure, setting }
   }
 
   none
 }
 
-// The suggestion, if it passes. This is much quicker than `suggest` to find that nothing does.
-fn passing_suggestion(plan: Plan) -> Setting? {
+// The answer, if it passes. This is much quicker than `answer_for` to find that nothing does.
+fn passing_answer(plan: Plan) -> Setting? {
   claim if result is none { is_stuck(plan) }
   claim if result is some(best) {
-    best == suggest(plan) and plan.mount.offers(best) and left_out(plan, best).is_empty()
+    best == answer_for(plan) and plan.mount.offers(best) and left_out(plan, best).is_empty()
   }
 
   // Whoever one setting leaves out is likely to be left out of the next, so they're asked first.
@@ -153,7 +151,7 @@ fn passing_suggestion(plan: Plan) -> Setting? {
     invariant every tried in settings[..i] { leaves_someone_out(plan, tried) }
 
     if not suits(Kiosk(plan, setting), hardest) { continue }
-    hardest = left_out(plan, setting).first() else return suggest(plan)
+    hardest = left_out(plan, setting).first() else return answer_for(plan)
   }
 
   none

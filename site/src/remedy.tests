@@ -4,6 +4,7 @@ import ./fixtures {
   at, far_light, fixed_at, hall, likely_plan, narrow_view, near_light, sam, too_high, wide_plan,
 }
 import ./ray_tracer { trace_margin }
+import ./suggestion { suggest }
 import ./units { degree }
 import ./verdict { Need, left_out }
 

@@ -50,11 +50,7 @@ pub live answer = answer_for(@plan)
 pub live survey = Survey(@plan, @answer)
 
 // The setting in the side view. A trial lapses if a change to the mount leaves it off the map.
-pub live shown = if @trial is some(trial) and @survey.bounds.has(trial) {
-  trial
-} else {
-  @answer
-}
+pub live shown = if @trial is some(trial) and @survey.bounds.has(trial) { trial } else { @answer }
 
 pub live kiosk = Kiosk(@plan, @shown)
 
