@@ -3,6 +3,8 @@ import test_tabs { BrowserTab, css, open_blank_tab, open_tab }
 import ./choice { with_choice }
 import ./fixtures { at, far_light, hall }
 import ./page_helpers { enter, open_with, saved_plan }
+import ./plan { Mount, Plan, Traveler, max_stops }
+import ./units { cm, degree }
 
 with test_tabs
 
@@ -315,4 +317,24 @@ test "if no setting passes, the closest is still given, even if it's the choice"
   expect star(tab).ends_with("★ Closest") and shown(tab) == "110 cm, 10° tilt"
   tab.click(clear)
   expect saved_plan(tab) == far_light
+}
+
+test "a choice can be made and cleared in the largest plan" {
+  set_time_limit(120s)
+  others = List.filled_by(9, i => Traveler { ..hall.travelers[1], name: "Lin {i}" })
+  tab = open_with(Plan {
+    ..hall,
+    mount: Mount {
+      holes: List.filled_by(max_stops, i => (80 + i) * cm),
+      stops: List.filled_by(max_stops, i => i * degree),
+    },
+    travelers: others + hall.travelers,
+  })
+
+  before = answer(tab)
+  try_at(tab, 110, 20)
+  tab.click(use)
+  expect answer(tab) == ["Mount it 110 cm high, tilted 20°", before[1].replace(roomiest, chosen)]
+  tab.click(clear)
+  expect answer(tab) == before
 }
