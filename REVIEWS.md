@@ -36,3 +36,46 @@ Two bugs, both seen in the built page in Chromium. A setting is written as heigh
 - Double clicks on Use this setting, Apply and Remove; pressing a button straight after typing; dragging the light out of the window with a choice; Undo, Back, a second tab, 500 earlier plans, and printing.
 - Blank, repeated and emoji names, and ones with `%41`, `#` and `<b>`, each through a link. Numbers such as `nan`, `1e400` and `34,5`, and 61 stops.
 - The thin band of glare that README.md says the map may miss. On an 8 by 5 cm screen, one of 900 sampled settings was green though 0.3° into the glare, and trying it gave the right verdict.
+
+## 2027-01-08, a second review, at f0bf481
+
+Four bugs, all seen in the built page in Chromium. The program hasn't changed since the review above, and its two bugs aren't repeated here. Link A is the Check-in hall with 110/20° chosen, and link B is the hall with 120/10° chosen, each from Copy link.
+
+### Bugs, worst first
+
+**1. With two links open in two tabs, the first tab gives the second link's answer.**
+
+- **Input:** in a browser with nothing saved, open link A in a background tab, and link B in another two seconds later, as an installer might from a list of kiosks. Then look at A's tab.
+- **Right answer:** "Mount it 110 cm high, tilted 20°", or else a notice that this is no longer that link's plan. The ticket says "Whoever opens our link gets the same answer as we do."
+- **What it did:** "Mount it 120 cm high, tilted 10°", with "You chose this one.", and for a moment "Opened the link's plan." Nothing says that another tab replaced it, and a reload gives the same. A's plan is under Earlier plans.
+- It's the same if A's tab was read before B was opened. sharing.tests expects a tab to follow a link that's opened in another, so one plan for all tabs is deliberate, but README.md doesn't say so.
+
+**2. A damaged link that's opened in a background tab gives another plan's answer, with no warning left to see.**
+
+- **Input:** open link A, and leave the page. Cut the last 30 of link B's 946 characters, and open it in a background tab. Look at that tab ten seconds later.
+- **Right answer:** "That link is damaged, so the plan hasn't changed." README.md says that such a link is refused with a message.
+- **What it did:** "Mount it 110 cm high, tilted 20°", with "You chose this one." The message came and went while the tab was hidden, and the address no longer has the link. With nothing saved, it gives the example's 105/20°, and doesn't say that it's an example. In a tab that's in front, the message lasts five seconds.
+
+**3. A click on the map straight after typing tries a setting far from the dot, in two columns too.**
+
+- **Input:** in a window of 1440 by 900, open "A deep bag shelf". Type `22` as the shelf's depth, don't press Enter, and click the dot at 110/20°, holding the mouse still.
+- **Right answer:** 110/20°, with "Suits everyone", as it gives after Enter. README.md says that a click tries a setting.
+- **What it did:** the map moved during the click, and it tried 85/20°, with "Not on this mount" and "Leaves out Maya, Lin and Jonas". From the hall, typing `36` and clicking the same dot tries 135/20°. It's like bug 2 of the review above, which didn't happen in two columns.
+
+**4. When two links are opened at once, one of their plans is often neither open nor under Earlier plans.**
+
+- **Input:** set the hall's width to 30. Open links A and B in two new tabs at the same moment, as opening a folder of bookmarks would.
+- **Right answer:** one link's plan is open, and Earlier plans has the other and the 30 cm plan. README.md says that a plan that a link replaces is kept there.
+- **What it did:** in 5 of 8 tries, Earlier plans had only the 30 cm plan, so the other link had to be opened again. The user's own plan was never lost, and with 0.1 seconds or more between the links, nothing was in 24 tries.
+
+### For the owner to decide
+
+- **Decimal commas in a list with no spaces make up stops.** `0,7,5,15,22,5`, meant as 0, 7.5, 15 and 22.5, becomes `0, 5, 7, 15, 22`. The field does show that. `0, 7,5, 15` is refused as unclear, and so is a plain `100,110`, though `100,110,120` is read.
+
+### Also tried, with nothing wrong
+
+- **The map and the table,** for 600 random plans, a third of them far from the usual sizes, against a separate model. The table's margins all agreed to within 0.2. Of 90,000 points between the mount's settings, none was green that fails by over 0.3. Two were striped for glare though up to 1° clear of it, one of them in a narrow green band that was drawn only in part.
+- **The 2,191 edges of those maps.** A few that are only some pixels long, at a corner or the map's border, are given a direction that's off. Changing any one of six figures in the hall gave no such edge.
+- **700 random steps in one session:** edits in both units, adding and removing travelers, examples, earlier plans, choosing, Apply, dragging the light, reloads, Undo and Redo. The answer agreed with the model, and Undo and Redo gave back the exact plan.
+- **The browser:** storage that's blocked, a saved plan that's cut short, going offline before the ways are found, and coming Back to the page after another tab has edited the plan.
+- **Input:** typing without Enter and then using the menus, the tabs, the units or Copy link, by mouse and by touch. Scrolling and pinching from the light, a slider's Home and End, and names of only invisible spaces. A phone 320 pixels wide, in dark mode, with a name of 24 letters.
