@@ -1,4 +1,4 @@
-import test_tabs { css }
+import test_tabs { css, open_tab }
 import ../fixtures { at, fixed_at, simple }
 import ../page_helpers { enter, open_with, saved_plan }
 import ../plan { Light, Mount, Plan, Screen, Shelf }
@@ -65,4 +65,29 @@ test "adding a hole in inches leaves the others where they were" {
   tab.click("cm")
   expect tab.value("Hole heights (cm)") == "120, 152.4"
   expect tab.texts(css(".answer h2")) == ["Mount it 120 cm high, tilted 17°"]
+}
+
+test "a list with a comma between two digits is refused, and the answer stays" {
+  set_time_limit(120s)
+  tab = open_tab("/")
+  lists = [
+    ("Tilt stops (°)", "0,12,5,25", "0, 10, 20, 30, 40°"),
+    ("Tilt stops (°)", "0,15,30", "0, 10, 20, 30, 40°"),
+    ("Hole heights (cm)", "100,110", "90 to 130 by 5 cm"),
+    ("Hole heights (cm)", "100,110,120", "90 to 130 by 5 cm"),
+  ]
+
+  for (field, typed, kept) in lists {
+    enter(tab, field, typed)
+    expect tab.texts(css(".answer h2")) == ["Mount it 105 cm high, tilted 20°"]
+    expect tab.texts(css(".entry small")).first()
+      == "Put a space after each comma, and use a point for decimals. Still using {kept}."
+  }
+}
+
+test "a list with spaces may have decimal points, and a comma at its end" {
+  tab = open_tab("/")
+  enter(tab, "Tilt stops (°)", each("0, 12.5, 25", "0 12.5 25", "0, 12.5, 25,"))
+  expect tab.texts(css(".answer h2")) == ["Mount it 115 cm high, tilted 12.5°"]
+  expect tab.has_text(css(".answer p"), " at 3 of the mount's 27 settings.")
 }
