@@ -47,3 +47,20 @@ test "holes read back as they were written, in either unit" (mount: Mount) {
   read = read_stops(written, unit, hole_limits, before: mount.holes)
   expect read.all(it => mount.holes.any(hole => hole == it)) and mount.holes.all(it => read.has(it))
 }
+
+type Tenths = Int where 0 <= it <= 900
+
+test "however a list is punctuated, it's read as it was meant or refused" (
+  first: Tenths,
+  rest: List<Tenths>,
+) {
+  meant = ([first] + rest[..min(rest.size, 8)]).map(it => it * 10)
+  (point, between) = (each(".", ","), each(", ", " ", ",", "°,", " ,"))
+  typed = meant.map(it => Unit.degrees.number(it).replace(".", point)).join(between)
+  read = tilts(typed) catch _ {
+    expect point == "," or between == ","
+    return
+  }
+
+  expect read.all(it => meant.has(it)) and meant.all(it => read.has(it))
+}
