@@ -5,6 +5,7 @@ import ./units { Limits, Unit }
 pub data Misread { advice: Text }
 
 const list_advice = "Write numbers such as 10, 12.5, 20 or a run such as 10 to 40 by 5."
+const comma_advice = "Put a space after each comma, and use a point for decimals."
 
 pub fn read_amount(text: Str, unit: Unit, limits: Limits) -> Int {
   claim if succeeds { limits.has(result) }
@@ -27,6 +28,7 @@ fn out_of_range(unit: Unit, limits: Limits) -> Misread {
 // Reads a mount's holes or tilt stops, such as "85, 90 to 120 by 10", and puts them in order.
 // `before` has the ones that the field was showing.
 pub fn read_stops(text: Str, unit: Unit, limits: Limits, before: [Int] = []) -> List<Int> {
+  if has_comma_between_digits(text) { fail Misread { advice: comma_advice } }
   words = split_words(text.lower_ascii().replace(unit.symbol, " "))
   var stops = List<Int>(), at = 0
   while at < words.size {
@@ -53,12 +55,21 @@ fn stops_meant(typed: F64, unit: Unit, limits: Limits, before: [Int]) -> List<In
   if kept.is_empty() { [to_amount(typed, unit, limits)] } else { kept }
 }
 
+// "7,5" may be one number or two, and a wrong guess would invent stops that the mount lacks.
+fn has_comma_between_digits(text: Str) -> Bool {
+  for at in 1..text.size - 1 {
+    if text[at] == ',' and text[at - 1].is_digit() and text[at + 1].is_digit() { return true }
+  }
+
+  false
+}
+
 fn split_words(text: Str) -> List<Text> {
   var words = List<Text>()
   for word in text.words() {
     parts = word.split(',').list().filter(part => not part.is_empty())
 
-    // "7,5" may be one number or two, and a wrong guess would invent stops that the mount lacks.
+    // A slip such as "7,,5" or "7.,5" may be one number or two as well.
     if parts.size == 2 { fail Misread { advice: list_advice } }
     for part in parts { words.push(part) }
   }

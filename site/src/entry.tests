@@ -16,7 +16,13 @@ test "an amount that can't be used is refused" {
 
 test "stops are sorted, and repeats are dropped" {
   expect tilts("30°, -5, 7.5 30,") == [-500, 750, 3000]
-  expect tilts("0,15,30") == [0, 1500, 3000]
+}
+
+test "a comma between two digits is refused, wherever it is in the list" {
+  text = each("0,15,30", "7,5", "0, 7,5, 15", "0 to 30 by 7,5", "tall 0,1")
+  expect tilts(text) fails Misread {
+    advice: "Put a space after each comma, and use a point for decimals.",
+  }
 }
 
 test "a run never goes past its end, and doesn't drift" {
@@ -26,8 +32,17 @@ test "a run never goes past its end, and doesn't drift" {
 }
 
 test "stops that can't be used are refused" {
-  text =
-    each("", ",", "7,5", "0, 91", "0 to 30", "0 to 30 by 0", "30 to 0 by 5", "0 to 1 by 1e-300")
+  text = each(
+    "",
+    ",",
+    "7,5",
+    "7,,5",
+    "0, 91",
+    "0 to 30",
+    "0 to 30 by 0",
+    "30 to 0 by 5",
+    "0 to 1 by 1e-300",
+  )
   expect tilts(text) fails Misread { .. }
 }
 
