@@ -338,3 +338,42 @@ test "a choice can be made and cleared in the largest plan" {
   tab.click(clear)
   expect answer(tab) == before
 }
+
+fn expect_chosen_in_inches(tab: BrowserTab, inches: Str, passing: Int, of: Int) {
+  expect answer(tab)
+    == ["Mount it {inches} in high, tilted 20°", mount_it(0, 0, passing, chosen, of: of)[1]]
+}
+
+test "in inches, the choice is the answer whenever its hole is listed" {
+  set_time_limit(120s)
+  tab = hall_with_choice()
+  tab.click("in")
+  enter(tab, "Hole heights (in)", "39.37 to 47.25 by 1.97")
+  expect_chosen_in_inches(tab, "43.31", 3, 25)
+  for holes in ["41.34, 47.24", "41.34, 43.3, 47.24"] {
+    enter(tab, "Hole heights (in)", holes)
+    expect answer(tab).last() == unused("43.31 in high, tilted 20°", off_mount)
+  }
+
+  enter(tab, "Hole heights (in)", "41.34, 43.31, 47.24")
+  expect_chosen_in_inches(tab, "43.31", 3, 15)
+  tab.click("cm")
+  expect tab.value("Hole heights (cm)").split(',').list()[1] == " 110"
+  expect answer(tab) == mount_it(110, 20, 3, chosen, of: 15)
+}
+
+test "a choice that was made in inches comes back with the list that the field showed" {
+  set_time_limit(120s)
+  tab = open_tab("/")
+  tab.click("in")
+  enter(tab, "Hole heights (in)", "39.125 to 47.125 by 2")
+  tab.type("Try a height", "86")
+  tab.type("Try a tilt", "40")
+  tab.press_in("Try a height", "right")
+  tab.click(use)
+  before = answer(tab)
+  expect before[0] == "Mount it 43.13 in high, tilted 20°" and before[1].ends_with(chosen)
+  enter(tab, "Hole heights (in)", "41")
+  enter(tab, "Hole heights (in)", "39.13, 41.13, 43.13, 45.13, 47.13")
+  expect answer(tab) == before
+}
