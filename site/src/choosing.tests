@@ -1,10 +1,11 @@
 // Choosing a setting and clearing it, from the page.
+import random
 import test_tabs { BrowserTab, css, open_blank_tab, open_tab }
 import ./choice { with_choice }
 import ./fixtures { at, far_light, hall }
 import ./page_helpers { enter, open_with, saved_plan }
-import ./plan { Mount, Plan, Traveler, max_stops }
-import ./units { cm, degree }
+import ./plan { Mount, Plan, Setting, Traveler, max_stops }
+import ./units { Unit, cm, degree }
 
 with test_tabs
 
@@ -376,4 +377,30 @@ test "a choice that was made in inches comes back with the list that the field s
   enter(tab, "Hole heights (in)", "41")
   enter(tab, "Hole heights (in)", "39.13, 41.13, 43.13, 45.13, 47.13")
   expect answer(tab) == before
+}
+
+// Any height from 106 to 110 cm suits the hall at 20°.
+test "however holes are entered in inches, a choice is used just when the field lists it" {
+  set_time_limit(120s)
+  var dice = random.new(u64(each(0..4)))
+  height = 106 * cm + dice.below(4 * cm)
+  reading = Unit.inches.number(height)
+  tab = open_with(with_choice(hall, Setting { height, tilt: 20 * degree }))
+  tab.click("in")
+  var outcomes = Set<Bool>()
+  for thousandths in [-12, -4, 0, 3, 7, 0] {
+    hole = (F64(height) / 254.0).round_to(2) + F64(thousandths) / 1000.0
+    step = F64(1000 + dice.below(2000)) / 1000.0
+    (low, high) = ((hole - 2.0 * step).to_fixed(3), (hole + step).to_fixed(3))
+    listed = "{low}, {hole.to_fixed(3)}, {high}"
+    run = "{low} to {high} by {step.to_fixed(3)}"
+    enter(tab, "Hole heights (in)", if dice.below(2) == 0 { listed } else { run })
+    is_listed = tab.value("Hole heights (in)").split_text(", ").list().has(reading)
+    expect tab.has_text(css(".answer"), chosen) == is_listed
+    expect tab.has_text(css(".answer"), off_mount) == not is_listed
+    expect saved_plan(tab).choice?.height == height
+    outcomes.add(is_listed)
+  }
+
+  expect outcomes.size == 2
 }
