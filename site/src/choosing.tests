@@ -404,3 +404,13 @@ test "however holes are entered in inches, a choice is used just when the field 
 
   expect outcomes.size == 2
 }
+
+test "a plan with a hole that only reads like its choice opens as it always did" {
+  mount = Mount { ..hall.mount, holes: [105 * cm, 110 * cm + 1] }
+  plan = Plan { ..hall, mount, choice: at(110, 20) }
+  tab = open_with(plan)
+  tab.click("in")
+  expect answer(tab)[0] == "Mount it 41.34 in high, tilted 20°" and saved_plan(tab) == plan
+  enter(tab, "Hole heights (in)", "41.34, 43.31, 50")
+  expect_chosen_in_inches(tab, "43.31", 2, 15)
+}

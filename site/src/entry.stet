@@ -26,19 +26,33 @@ fn out_of_range(unit: Unit, limits: Limits) -> Misread {
 }
 
 // Reads a mount's holes or tilt stops, such as "85, 90 to 120 by 10", and puts them in order.
-// `before` has the ones that the field was showing.
-pub fn read_stops(text: Str, unit: Unit, limits: Limits, before: [Int] = []) -> List<Int> {
+// `before` has the ones that the field was showing, and `chosen` is the team's choice of hole.
+pub fn read_stops(
+  text: Str,
+  unit: Unit,
+  limits: Limits,
+  before: [Int] = [],
+  chosen: Int? = none,
+) -> List<Int> {
+  // A list that seems to have the choice really has it, however the numbers were rounded.
+  claim if succeeds { has_no_look_alike(result, chosen, unit) }
+
   if has_comma_between_digits(text) { fail Misread { advice: comma_advice } }
   words = split_words(text.lower_ascii().replace(unit.symbol, " "))
   var stops = List<Int>(), at = 0
   while at < words.size {
+    invariant has_no_look_alike(stops, chosen, unit)
+
     (numbers, words_used) = match words[at..] {
       [from, "to", to, "by", step, ..] => (run(number(from), number(to), number(step)), 5)
       else => (List.filled(1, number(words[at])), 1)
     }
 
     for amount in numbers.flat_map(it => stops_meant(it, unit, limits, before)) {
-      if not stops.has(amount) { stops.push(amount) }
+      invariant has_no_look_alike(stops, chosen, unit)
+
+      stop = chosen_if_alike(amount, chosen, unit)
+      if not stops.has(stop) { stops.push(stop) }
     }
 
     if stops.size > max_stops { fail too_many() }
@@ -49,10 +63,25 @@ pub fn read_stops(text: Str, unit: Unit, limits: Limits, before: [Int] = []) -> 
   stops.sorted()
 }
 
+spec fn has_no_look_alike(stops: [Int], chosen: Int?, unit: Unit) -> Bool {
+  if chosen is some(height) {
+    every stop in stops { stop == height or unit.number(stop) != unit.number(height) }
+  }
+}
+
 // Inches are shown rounded, so a number that was left alone stands for the stop that it showed.
 fn stops_meant(typed: F64, unit: Unit, limits: Limits, before: [Int]) -> List<Int> {
   kept = before.filter(stop => unit.number(stop).to_float() == typed)
   if kept.is_empty() { [to_amount(typed, unit, limits)] } else { kept }
+}
+
+// Only in inches can two different heights read the same.
+fn chosen_if_alike(amount: Int, chosen: Int?, unit: Unit) -> Int {
+  if chosen is some(height) and unit.number(height) == unit.number(amount) {
+    height
+  } else {
+    amount
+  }
 }
 
 // "7,5" may be one number or two, and a wrong guess would invent stops that the mount lacks.

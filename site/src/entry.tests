@@ -79,3 +79,10 @@ test "however a list is punctuated, it's read as it was meant or refused" (
 
   expect read.all(it => meant.has(it)) and meant.all(it => read.has(it))
 }
+
+test "only a hole that reads like the choice becomes it, and it's listed once" {
+  holes =
+    read_stops("43.3, 43.308, 43.31, 43.32", :inches, hole_limits, before: [11002], chosen: 11000)
+  expect holes == [10998, 11000, 11003]
+  expect read_stops("110.01", :centimeters, hole_limits, chosen: 11000) == [11001]
+}

@@ -25,12 +25,12 @@ pub view AmountField(label: Str, amount: Int, unit: Unit, limits: Limits, on.ent
   />
 }
 
-pub view StopsField(label: Str, stops: [Int], unit: Unit, limits: Limits, on.enter: List<Int>) {
+pub view StopsField(label: Str, stops: [Int], chosen: Int? = none, unit: Unit, limits: Limits, on.enter: List<Int>) {
   var refusal: Refusal? = none
 
   fn enter(typed: Str) {
     @refusal = none
-    on.enter(read_stops(typed, unit, limits, before: stops) catch e {
+    on.enter(read_stops(typed, unit, limits, before: stops, chosen: chosen) catch e {
       @refusal = Refusal { typed, advice: e.advice }
       return
     })

@@ -65,6 +65,7 @@ view MountFields(mount: plan.Mount) {
     <StopsField
       label="Hole heights"
       stops={mount.holes}
+      chosen={state.plan.choice?.height}
       unit={state.unit}
       limits={plan.hole_limits}
       on.enter={state.change(it => it.mount.holes = value.map(hole => plan.Height(hole)))}
