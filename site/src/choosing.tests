@@ -2,6 +2,7 @@
 import random
 import test_tabs { BrowserTab, css, open_blank_tab, open_tab }
 import ./choice { with_choice }
+import ./examples { Example }
 import ./fixtures { at, far_light, hall }
 import ./page_helpers { enter, open_with, saved_plan }
 import ./plan { Mount, Plan, Setting, Traveler, max_stops }
@@ -413,4 +414,15 @@ test "a plan with a hole that only reads like its choice opens as it always did"
   expect answer(tab)[0] == "Mount it 41.34 in high, tilted 20°" and saved_plan(tab) == plan
   enter(tab, "Hole heights (in)", "41.34, 43.31, 50")
   expect_chosen_in_inches(tab, "43.31", 2, 15)
+}
+
+test "the hint about choosing shows only while a setting passes" {
+  set_time_limit(120s)
+  hint = "To choose another setting, try it first."
+  tab = open_tab("/")
+  for example in Example.all {
+    tab.click("Examples")
+    tab.click(example.title)
+    expect tab.is_visible(hint) == (tab.count(css(".dot.passes")) > 0)
+  }
 }

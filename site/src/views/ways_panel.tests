@@ -295,3 +295,12 @@ test "a press on Apply that first enters what was typed doesn't apply the old wa
   tab.pointer_up()
   expect saved_plan(tab).screen.width == 50 * cm and saved_plan(tab).shelf.depth == 36 * cm
 }
+
+test "a way's first figure has three decimals where it would read like the second" {
+  tab = open_tab("/")
+  enter(tab, "Shelf depth (cm)", "29.22")
+  enter(tab, "Width (cm)", "36.73")
+  tab.click("in")
+  expect way(tab, "shelf").starts_with("Change its depth from 11.504 in to 11.5 in, ")
+  expect way(tab, "touch_area").starts_with("Change its height from 10.63 in to 10.5 in, ")
+}
