@@ -114,6 +114,9 @@ pub table name_of_figure(part: Part) -> Str {
   :light      => "distance"
 }
 
+// The figure that a way changes from.
+pub fn describe_old_figure(was: Int, becomes: Int, unit: Unit) -> Text { unit.show(was) }
+
 // Gives the range that was tried, for a part where no figure works.
 pub fn describe_tried(plan: Plan, part: Part, unit: Unit) -> Text {
   noun = name_of_figure(part)

@@ -6,7 +6,7 @@ import ../state
 import ../verdict { suits }
 import ../ways { Ways }
 import ../wording {
-  describe_setting, describe_tightest, describe_tried, list_names, name_of_figure,
+  describe_old_figure, describe_setting, describe_tightest, describe_tried, list_names, name_of_figure,
 }
 
 pub view WaysPanel() {
@@ -58,9 +58,10 @@ view OneChange(ways: Ways, part: Part) {
 
 view Offer(ways: Ways, part: Part, remedy: Remedy) {
   live changed = with_figure(ways.plan, part, remedy.figure)
+  live old_figure = describe_old_figure(part.figure_in(ways.plan), remedy.figure, ways.unit)
 
   <p>
-    "Change its {name_of_figure(part)} from {ways.unit.show(part.figure_in(ways.plan))} to "
+    "Change its {name_of_figure(part)} from {@old_figure} to "
     <strong>{ways.unit.show(remedy.figure)}</strong>
     ", and mount the screen {describe_setting(remedy.setting, ways.unit)}."
   </p>
