@@ -27,6 +27,11 @@ pub fn Unit.number(self, amount: Int) -> Text {
 
 pub fn Unit.show(self, amount: Int) -> Text { "{@number(amount)}{@suffix}" }
 
+// Three places tell any two lengths apart, even in inches.
+pub fn Unit.show_finely(self, amount: Int) -> Text {
+  "{(F64(amount) / F64(@size)).to_fixed(3)}{@suffix}"
+}
+
 // Room to spare is rounded down and a shortfall up, so that neither flatters a setting.
 pub fn Unit.show_rounded_down(self, amount: Int) -> Text {
   @show_tenths((amount * 10).floor_div(@size))

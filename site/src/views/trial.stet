@@ -25,10 +25,10 @@ pub view Trial() {
       on.slide={state.try_setting(Setting { ..state.shown, tilt: value })}
     />
     <div class="row use">
-      if state.shown == state.answer {
-        <small class="muted">"To choose another setting, try it first."</small>
-      } else {
+      if state.shown != state.answer {
         <UseSetting/>
+      } else if state.has_passing_setting {
+        <small class="muted">"To choose another setting, try it first."</small>
       }
     </div>
   </div>

@@ -6,7 +6,8 @@ import ../state
 import ../verdict { suits }
 import ../ways { Ways }
 import ../wording {
-  describe_old_figure, describe_setting, describe_tightest, describe_tried, list_names, name_of_figure,
+  describe_old_figure, describe_setting, describe_tightest, describe_tried, list_names,
+  name_of_figure,
 }
 
 pub view WaysPanel() {
