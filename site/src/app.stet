@@ -7,6 +7,7 @@ import ./views/inputs { Inputs }
 import ./views/margins { Margins }
 import ./views/settings_map { SettingsMap }
 import ./views/side_view { SideView }
+import ./views/tab_notices { TabNotices }
 import ./views/toolbar { Toolbar }
 import ./views/ways_panel { WaysPanel }
 
@@ -30,6 +31,7 @@ view Page() {
           "The plan saved in this browser couldn't be read, so this is an example."
         </p>
       }
+      <TabNotices/>
       <Answer/>
       <WaysPanel/>
       <a class="button jump" href="#measurements">"Enter your measurements ↓"</a>

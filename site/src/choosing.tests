@@ -241,7 +241,7 @@ test "a link from before there were choices opens with none, even over a choice"
   tab = if each(true, false) { hall_with_choice() } else { open_blank_tab() }
   tab.visit("/#plan={old_hall}")
   expect answer(tab) == mount_it(105, 20, 3, roomiest) and not tab.is_visible(clear)
-  expect not tab.is_visible("That link is damaged, so the plan hasn't changed.")
+  expect not tab.is_visible("That link is damaged, so the plan below isn't the link's.")
 }
 
 test "so do a saved plan and an earlier plan" {

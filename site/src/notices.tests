@@ -71,7 +71,7 @@ fn open_from(tab: BrowserTab, source: Source) {
     }
     :earlier_plan => {
       tab.click("Earlier plans")
-      tab.click(css("[role=menuitem] span", text: "Plan 1: 34 × 27 cm, 3 travelers"))
+      tab.click(css("[role=menuitem] span", showing: "Plan 1:"))
     }
   }
 }

@@ -25,7 +25,7 @@ task open_link {
     state.open(shared)
     toasts.show("Opened the link's plan. If it replaced one of yours, that's under Earlier plans.")
   } else {
-    toasts.show("That link is damaged, so the plan hasn't changed.", kind: :error)
+    state.warn_of_damaged_link()
   }
 
   // Otherwise a reload would put the link's plan back over later edits.

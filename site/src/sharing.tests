@@ -23,7 +23,7 @@ test "a link that's cut short or out of range changes nothing" {
   whole = json.encode(simple)
   tab = open_with(simple)
   tab.visit("/#plan={each(Text(whole.first_bytes(90)), whole.replace("4500", "9000"))}")
-  expect tab.is_visible("That link is damaged, so the plan hasn't changed.")
+  expect tab.is_visible("That link is damaged, so the plan below isn't the link's.")
   expect saved_plan(tab) == simple
 }
 

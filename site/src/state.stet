@@ -30,6 +30,9 @@ live replaced = storage.slot("earlier_plans", List<Earlier>())
 
 live uses_inches = storage.slot("uses_inches", false)
 
+// It's this tab's alone, and outlasts a reload, since nobody may have looked at the tab yet.
+live link_warning = storage.slot("is_link_damaged", false, area: :session)
+
 var trial: Setting? = none
 
 // Where the light is being dragged to. It's saved, as one step, when it's let go.
@@ -44,6 +47,7 @@ pub live plan: Plan = match @held_light {
 }
 
 pub live is_saved_plan_unreadable = @saved_plan.is_unreadable
+pub live is_link_damaged = @link_warning.value
 pub live earlier_plans = @replaced.value
 pub live unit = if @uses_inches.value { Unit.inches } else { Unit.centimeters }
 pub live answer = answer_for(@plan)
@@ -106,8 +110,12 @@ pub fn change(make_change: fn(edit Plan)) {
 pub fn open(opened: Plan) {
   if opened != @saved_plan.value { set_aside(copy @saved_plan.value) }
   save(opened)
+  dismiss_link_warning()
   end_trial()
 }
+
+pub fn warn_of_damaged_link() { @link_warning.set(true) }
+pub fn dismiss_link_warning() { @link_warning.set(false) }
 
 // An example that hasn't been changed is already in a menu.
 fn set_aside(earlier: Plan) {
