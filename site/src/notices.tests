@@ -4,6 +4,7 @@ import test_tabs { BrowserTab, css, open_blank_tab, open_tab, wait }
 import ./choice { with_choice }
 import ./fixtures { at, hall }
 import ./page_helpers { enter, link_to }
+import ./plan { Plan }
 
 with test_tabs
 
@@ -93,4 +94,45 @@ test "wherever a link is cut, the warning is printed, and lasts until a plan is 
     open_from(tab, Source.all[i % 3])
     expect said(tab).size == 1
   }
+}
+
+const swapped = "Another tab opened a different plan, so this isn't the one you had here."
+const bring_back = "Bring mine back"
+
+fn gives_choice(tab: BrowserTab, answer: Str) -> Bool {
+  said(tab) == [answer] and tab.has_text(css(".answer"), "You chose this one.")
+}
+
+test "a tab says when another opens a different link, and can bring its own back" {
+  set_time_limit(120s)
+  first = open_tab(link_to(plan_a))
+  second = open_tab(link_to(plan_b))
+  expect gives_choice(second, answer_b) and said(first) == [swapped, answer_b]
+  wait(1m)
+  first.reload()
+  first.set_printing(true)
+  expect said(first) == [swapped, answer_b] and not first.is_visible(bring_back)
+  first.set_printing(false)
+  first.click(bring_back)
+  expect gives_choice(first, answer_a) and first.is_focused(css(".answer"))
+  expect said(second) == [swapped, answer_a]
+  earlier = json.decode<List<Plan>>(first.stored(:local, "earlier_plans") else "")
+  expect earlier == [plan_a, plan_b]
+}
+
+test "each of three tabs brings back the plan that it had before its notice" {
+  set_time_limit(120s)
+  first = open_tab(link_to(plan_a))
+  second = open_tab(link_to(plan_b))
+  open_from(open_tab("/"), :example)
+  first.click(bring_back)
+  expect gives_choice(first, answer_a)
+  second.click(bring_back)
+  expect gives_choice(second, answer_b)
+}
+
+test "tabs follow each other's edits with no notice" {
+  (first, second) = (open_tab("/"), open_tab("/"))
+  enter(first, "Viewing limit (°)", "55")
+  for tab in [first, second] { expect said(tab) == ["Mount it 115 cm high, tilted 10°"] }
 }
