@@ -1,9 +1,10 @@
 // What a tab says when its plan isn't the one that was opened there.
 import json
+import random
 import test_tabs { BrowserTab, css, open_blank_tab, open_tab, wait }
 import ./choice { with_choice }
 import ./fixtures { at, hall }
-import ./page_helpers { enter, link_to }
+import ./page_helpers { enter, link_to, open_with, saved_plan }
 import ./plan { Plan }
 
 with test_tabs
@@ -135,4 +136,68 @@ test "tabs follow each other's edits with no notice" {
   (first, second) = (open_tab("/"), open_tab("/"))
   enter(first, "Viewing limit (°)", "55")
   for tab in [first, second] { expect said(tab) == ["Mount it 115 cm high, tilted 10°"] }
+}
+
+// The plan that a tab's user takes to be theirs, and whether they're owed a notice.
+data Belief { mine: Plan, is_owed: Bool = false }
+
+type Deed = open_link | open_example | amend | undo | redo | reload | dismiss | take_back
+
+table button_for(deed: Deed) -> Str? {
+  :undo      => "Undo"
+  :redo      => "Redo"
+  :dismiss   => dismiss_swap
+  :take_back => bring_back
+  else       => none
+}
+
+const dismiss_swap = "Dismiss the notice about another tab"
+
+test "whatever three tabs do, each has its own plan or says that it hasn't" {
+  set_time_limit(240s)
+  var dice = random.new(u64(each(0..6)))
+  tabs = [open_with(hall), open_tab("/"), open_tab("/")]
+  var beliefs = List.filled(3, Belief { mine: hall })
+
+  // For each step of Undo and of Redo, whether it's an edit, and not a change of plan.
+  var past = List<Bool>(), future = List<Bool>(), actor = 0
+  for _ in 0..40 {
+    if dice.below(3) == 0 { actor = dice.below(3) }
+    (tab, deed) = (tabs[actor], Deed.all[dice.below(Deed.all.size)])
+    before = saved_plan(tab)
+    if button_for(deed) is some(button) {
+      if not tab.is_visible(button) or tab.is_disabled(button) { continue }
+      tab.click(button)
+    }
+
+    match deed {
+      :open_link => tab.visit("/#plan={json.encode([plan_a, plan_b, hall][dice.below(3)])}")
+      :open_example => open_from(tab, :example)
+      :amend => enter(tab, "Viewing limit (°)", "{50 + dice.below(3)}")
+      :reload => tab.reload()
+      :take_back => expect saved_plan(tab) == beliefs[actor].mine
+      else => {}
+    }
+
+    now = saved_plan(tab)
+    var is_edit = deed == :amend
+    if deed == :undo {
+      is_edit = past.pop() else panic("there was a step to undo")
+      future.push(is_edit)
+    } else if deed == :redo {
+      is_edit = future.pop() else panic("there was a step to redo")
+      past.push(is_edit)
+    } else if now != before {
+      past.push(is_edit)
+    }
+
+    for i, watcher in tabs {
+      edit belief = beliefs[i]
+      has_taken = i == actor and deed is :open_link | :open_example | :dismiss
+      if has_taken or (not belief.is_owed and (is_edit or i == actor)) { belief.mine = now }
+      belief.is_owed = belief.mine != now
+      expect watcher.is_visible(swapped) == belief.is_owed
+      expect said(watcher).last() == said(tab).last()
+    }
+  }
 }
