@@ -25,7 +25,7 @@ pub proof fn choosing_changes_no_margin(
   claim left_out(with_choice(plan, choice), setting) == left_out(plan, setting)
 }
 
-// A link and the browser's storage both hold a plan as this text.
+// A link holds a plan as this text.
 pub proof fn choice_reads_back(plan: Plan) {
   claim json.try_decode<Plan>(json.encode(plan)) == plan
 }

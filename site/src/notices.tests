@@ -14,6 +14,7 @@ const plan_b = with_choice(hall, at(120, 10))
 const answer_a = "Mount it 110 cm high, tilted 20°"
 const answer_b = "Mount it 120 cm high, tilted 10°"
 const damaged = "That link is damaged, so the plan below isn't the link's."
+const dismiss_damage = "Dismiss the warning about the link"
 
 // The notices and then the answer, as they come down the page.
 fn said(tab: BrowserTab) -> List<Text> { tab.texts(css(".tab-notice p, .answer h2")) }
@@ -30,7 +31,7 @@ test "a damaged link's warning waits to be seen, in that tab alone" {
   expect said(second) == [damaged, answer_a] and said(first) == [answer_a]
   second.reload()
   expect said(second) == [damaged, answer_a]
-  second.click("Dismiss the warning about the link")
+  second.click(dismiss_damage)
   expect said(second) == [answer_a] and second.is_focused(css(".answer"))
   second.reload()
   expect said(second) == [answer_a]
@@ -98,6 +99,7 @@ test "wherever a link is cut, the warning is printed, and lasts until a plan is 
 }
 
 const swapped = "Another tab opened a different plan, so this isn't the one you had here."
+const dismiss_swap = "Dismiss the notice about another tab"
 const bring_back = "Bring mine back"
 
 fn gives_choice(tab: BrowserTab, answer: Str) -> Bool {
@@ -132,6 +134,15 @@ test "each of three tabs brings back the plan that it had before its notice" {
   expect gives_choice(second, answer_b)
 }
 
+test "the notice goes when its plan comes back by Undo, and Redo brings it again" {
+  first = open_tab(link_to(plan_a))
+  second = open_tab(link_to(plan_b))
+  second.click("Undo")
+  expect gives_choice(first, answer_a) and gives_choice(second, answer_a)
+  second.click("Redo")
+  expect said(first) == [swapped, answer_b] and gives_choice(second, answer_b)
+}
+
 test "tabs follow each other's edits with no notice" {
   (first, second) = (open_tab("/"), open_tab("/"))
   enter(first, "Viewing limit (°)", "55")
@@ -150,8 +161,6 @@ table button_for(deed: Deed) -> Str? {
   :take_back => bring_back
   else       => none
 }
-
-const dismiss_swap = "Dismiss the notice about another tab"
 
 test "whatever three tabs do, each has its own plan or says that it hasn't" {
   set_time_limit(240s)
@@ -200,4 +209,51 @@ test "whatever three tabs do, each has its own plan or says that it hasn't" {
       expect said(watcher).last() == said(tab).last()
     }
   }
+}
+
+test "of two links that are opened at the same moment, the one that's overwritten says so" {
+  tabs = [open_tab(link_to(plan_a)), open_blank_tab()]
+  slower_save = tabs[0].stored(:local, "plan")
+  tabs[1].visit(link_to(plan_b))
+
+  // The first tab's save was made before it heard of the second's, and lands after it.
+  tabs[1].store(:local, "plan", slower_save)
+  expect gives_choice(tabs[0], answer_a) and said(tabs[1]) == [swapped, answer_a]
+  tabs[1].click(bring_back)
+  expect gives_choice(tabs[1], answer_b) and said(tabs[0]) == [swapped, answer_b]
+}
+
+test "a tab that slept through a change learns at its reload whether that was an edit" {
+  tab = open_tab(link_to(plan_a))
+  elsewhere = open_blank_tab(browser: "elsewhere")
+  elsewhere.store(:local, "plan", tab.stored(:local, "plan"))
+  elsewhere.visit("/")
+  is_replaced = each(true, false)
+  if is_replaced { elsewhere.visit(link_to(hall)) }
+  enter(elsewhere, "Viewing limit (°)", "55")
+  tab.store(:local, "plan", elsewhere.stored(:local, "plan"), is_heard: false)
+  tab.reload()
+  expect said(tab)
+    == if is_replaced { [swapped, "Mount it 115 cm high, tilted 10°"] } else { [answer_a] }
+}
+
+test "a tab can have both notices, and each is dismissed alone" {
+  _ = open_with(plan_a)
+  tab = open_tab(cut_short(link_to(plan_b), 30))
+  _ = open_tab(link_to(plan_b))
+  expect said(tab) == [damaged, swapped, answer_b]
+  (button, left) = each((dismiss_swap, damaged), (dismiss_damage, swapped))
+  tab.click(button)
+  tab.reload()
+  expect said(tab) == [left, answer_b]
+}
+
+test "with storage full, a tab still warns of a damaged link, and blames no other tab" {
+  tab = open_with(plan_a)
+  (whole, cut) = (link_to(plan_b), cut_short(link_to(plan_b), 30))
+  tab.set_storage_full(true)
+  tab.visit(cut)
+  expect said(tab) == [damaged, answer_a]
+  tab.visit(whole)
+  expect said(tab) == [answer_b]
 }

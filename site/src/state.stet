@@ -1,4 +1,6 @@
 // What the page knows, and the ways to change it.
+import format { Flat }
+import page
 import storage
 import worker
 import extra/undo
@@ -6,23 +8,28 @@ import ./choice { answer_for, can_choose, with_choice, working_choice }
 import ./earlier { Earlier, add_earlier, remove_earlier }
 import ./examples { Example }
 import ./kiosk { Kiosk }
+import ./opening { Opened, read_opened }
 import ./plan { Light, LightDistance, Plan, Setting }
 import ./remedy { Part, with_figure }
-import ./roster { read_plan }
 import ./survey { Survey }
 import ./units { Unit }
 import ./verdict { passes }
 import ./ways { Ways, find_ways }
 
-var history = undo.History<Plan>.new()
+var history = undo.History<Opened>.new()
 
-// An Undo here mustn't erase what was done in another tab.
-live saved_plan = storage.slot(
+// Every tab shows this one.
+live shared = storage.slot(
   "plan",
-  Example.check_in_hall.plan(),
-  from_text: read_plan,
-  on.outside_change: @history.clear(),
+  Opened { plan: Flat(Example.check_in_hall.plan()) },
+  from_text: read_opened,
+  on.outside_change: hear_other_tab(),
 )
+
+live saved_plan = @shared.value.plan.value
+
+// The plan that this tab had. It follows the shared one, until another tab opens one in its place.
+live own = storage.slot<Opened?>("own_plan", none, area: :session, shows_notice: false)
 
 // The plans that others were opened over, oldest first. Undo can't be left to keep them, since it
 // only lasts until its tab is closed or reloaded.
@@ -31,7 +38,7 @@ live replaced = storage.slot("earlier_plans", List<Earlier>())
 live uses_inches = storage.slot("uses_inches", false)
 
 // It's this tab's alone, and outlasts a reload, since nobody may have looked at the tab yet.
-live link_warning = storage.slot("is_link_damaged", false, area: :session)
+live link_warning = storage.slot("is_link_damaged", false, area: :session, shows_notice: false)
 
 var trial: Setting? = none
 
@@ -39,14 +46,12 @@ var trial: Setting? = none
 var held_light: LightDistance? = none
 
 pub live plan: Plan = match @held_light {
-  some(distance) => Plan {
-    ..@saved_plan.value,
-    light: Light { ..@saved_plan.value.light, distance },
-  }
-  none => @saved_plan.value
+  some(distance) => Plan { ..@saved_plan, light: Light { ..@saved_plan.light, distance } }
+  none => @saved_plan
 }
 
-pub live is_saved_plan_unreadable = @saved_plan.is_unreadable
+pub live is_saved_plan_unreadable = @shared.is_unreadable
+pub live is_plan_swapped = @own.value is some(own) and @shared.value.replaces(own)
 pub live is_link_damaged = @link_warning.value
 pub live earlier_plans = @replaced.value
 pub live unit = if @uses_inches.value { Unit.inches } else { Unit.centimeters }
@@ -93,6 +98,24 @@ task look_for_ways {
   @last_found = found else find_ways(asked, asked_unit)
 }
 
+task start_following { follow_shared_plan() }
+
+fn hear_other_tab() {
+  // An Undo here mustn't erase what was done in another tab.
+  @history.clear()
+  follow_shared_plan()
+}
+
+fn follow_shared_plan() {
+  if not @is_plan_swapped { accept_shared_plan() }
+}
+
+pub fn accept_shared_plan() { @own.set(@shared.value) }
+
+pub fn bring_own_plan_back() {
+  if copy @own.value is some(own) { open(own.plan.value) }
+}
+
 pub fn apply_remedy(part: Part) {
   remedy = @ways?.remedies.get(part) else return
   save(with_figure(@plan, part, remedy.figure))
@@ -102,14 +125,17 @@ pub fn apply_remedy(part: Part) {
 pub fn set_unit(chosen: Unit) { @uses_inches.set(chosen == :inches) }
 
 pub fn change(make_change: fn(edit Plan)) {
-  var changed = copy @saved_plan.value
+  var changed = copy @saved_plan
   make_change(edit changed)
   save(changed)
 }
 
 pub fn open(opened: Plan) {
-  if opened != @saved_plan.value { set_aside(copy @saved_plan.value) }
-  save(opened)
+  is_different = opened != @saved_plan
+  if is_different { set_aside(copy @saved_plan) }
+  opening_id = if is_different { page.uuid() } else { copy @shared.value.opening_id }
+  take_step(Opened { plan: Flat(opened), opening_id })
+  accept_shared_plan()
   dismiss_link_warning()
   end_trial()
 }
@@ -137,22 +163,31 @@ pub fn drop_light() {
   if @held_light.take() is some(distance) { change(it => it.light.distance = distance) }
 }
 
-fn save(changed: Plan) {
-  if changed != @saved_plan.value { @history.record(@saved_plan.value) }
-  @saved_plan.set(changed)
+fn save(changed: Plan) { take_step(Opened { ..@shared.value, plan: Flat(changed) }) }
+
+fn take_step(next: Opened) {
+  if next != @shared.value { @history.record(@shared.value) }
+  share(next)
+}
+
+// What's done in this tab never brings it the notice, even if that's to undo the opening of a plan.
+fn share(next: Opened) {
+  was_swapped = copy @is_plan_swapped
+  @shared.set(next)
+  if was_swapped { follow_shared_plan() } else { accept_shared_plan() }
 }
 
 pub live can_undo = @history.can_undo()
 pub live can_redo = @history.can_redo()
 
 pub fn undo_change() {
-  var restored = copy @saved_plan.value
-  if @history.undo(edit restored) { @saved_plan.set(restored) }
+  var restored = copy @shared.value
+  if @history.undo(edit restored) { share(restored) }
 }
 
 pub fn redo_change() {
-  var restored = copy @saved_plan.value
-  if @history.redo(edit restored) { @saved_plan.set(restored) }
+  var restored = copy @shared.value
+  if @history.redo(edit restored) { share(restored) }
 }
 
 // Picking the answer goes back to following it.
@@ -163,8 +198,8 @@ pub fn try_setting(setting: Setting) {
 pub fn end_trial() { @trial = none }
 
 pub fn choose_shown() {
-  save(with_choice(@saved_plan.value, @shown))
+  save(with_choice(@saved_plan, @shown))
   end_trial()
 }
 
-pub fn clear_choice() { save(with_choice(@saved_plan.value, none)) }
+pub fn clear_choice() { save(with_choice(@saved_plan, none)) }

@@ -25,7 +25,14 @@ pub view AmountField(label: Str, amount: Int, unit: Unit, limits: Limits, on.ent
   />
 }
 
-pub view StopsField(label: Str, stops: [Int], chosen: Int? = none, unit: Unit, limits: Limits, on.enter: List<Int>) {
+pub view StopsField(
+  label: Str,
+  stops: [Int],
+  chosen: Int? = none,
+  unit: Unit,
+  limits: Limits,
+  on.enter: List<Int>,
+) {
   var refusal: Refusal? = none
 
   fn enter(typed: Str) {

@@ -1,21 +1,48 @@
 // Says when the plan below isn't the one that was opened in this tab.
 import ../state
 
-// The buttons go with their notice, so the answer takes the focus.
 pub view TabNotices() {
   if state.is_link_damaged {
-    <div class="tab-notice alert warning">
-      <p role="alert">"That link is damaged, so the plan below isn't the link's."</p>
+    <Notice
+      text="That link is damaged, so the plan below isn't the link's."
+      dismiss_label="Dismiss the warning about the link"
+      on.dismiss={state.dismiss_link_warning()}
+    />
+  }
+  if state.is_plan_swapped {
+    <Notice
+      text="Another tab opened a different plan, so this isn't the one you had here."
+      dismiss_label="Dismiss the notice about another tab"
+      on.dismiss={state.accept_shared_plan()}
+    >
       <button
-        class="screen-only"
-        aria-label="Dismiss the warning about the link"
+        class="primary"
         on.click={
           Window.focus("answer")
-          state.dismiss_link_warning()
+          state.bring_own_plan_back()
+        }
+      >
+        "Bring mine back"
+      </button>
+    </Notice>
+  }
+}
+
+// The buttons go with their notice, so the answer takes the focus.
+view Notice(text: Str, dismiss_label: Str, on.dismiss, children: view() = view() {}) {
+  <div class="tab-notice alert warning">
+    <p role="alert">{text}</p>
+    <div class="row screen-only">
+      children()
+      <button
+        aria-label={dismiss_label}
+        on.click={
+          Window.focus("answer")
+          on.dismiss()
         }
       >
         "Dismiss"
       </button>
     </div>
-  }
+  </div>
 }
