@@ -1,7 +1,9 @@
+import json
 import random
-import test_tabs { BrowserTab, css, open_blank_tab, open_tab }
-import ./fixtures { simple }
-import ./page_helpers { enter, open_with }
+import test_tabs { BrowserTab, css, open_blank_tab, open_tab, wait }
+import ./examples { Example }
+import ./fixtures { hall, simple }
+import ./page_helpers { enter, open_with, saved_plan }
 import ./plan { Plan }
 import ./units { cm, degree }
 
@@ -128,4 +130,62 @@ test "the arrow keys stop at every hole and tilt stop, both ways and in either u
       expect wanted.all(it => seen.has(it))
     }
   }
+}
+
+// A phone's has a touch screen.
+fn open_in_window(plan: Plan, width: Int, height: Int) -> BrowserTab {
+  tab = open_blank_tab()
+  if width < 500 { tab.add_touch_screen() }
+  tab.resize(width, height)
+  tab.store(:local, "plan", json.encode(plan))
+  tab.visit("/")
+  tab
+}
+
+fn scroll_until_map_shows(tab: BrowserTab, window_height: Int) {
+  map = tab.bounding_box(css(".map"))
+  tab.scroll_by(css("h1"), 0.0, (map.y + map.height - F64(window_height)).ceil())
+}
+
+fn press(tab: BrowserTab, centimeters: Int, degrees: Int, is_tap: Bool = false) {
+  (x, y) = on_map(F64(centimeters), F64(degrees))
+  if is_tap {
+    tab.finger_down(css(".map"), x, y)
+    tab.finger_up()
+  } else {
+    tab.point_at(css(".map"), x, y)
+    tab.pointer_down()
+    wait(100ms)
+    tab.pointer_up()
+  }
+}
+
+fn outcome(tab: BrowserTab) -> Text { "{shown(tab)}: {tab.texts(css(".badge")).join(", ")}" }
+
+fn map_top(tab: BrowserTab) -> F64 { tab.bounding_box(css(".map")).y }
+
+test "in one column, a click or a tap tries its dot, and the map stays where it was" {
+  set_time_limit(120s)
+  (width, height) = each((960, 1000), (600, 900), (390, 800))
+  tab = open_in_window(hall, width, height)
+  scroll_until_map_shows(tab, height)
+  top = map_top(tab)
+  expect (top + tab.bounding_box(css(".map")).height).is_near(F64(height), 1.0)
+  press(tab, 120, 30, is_tap: width < 500)
+  expect outcome(tab) == "120 cm, 30° tilt: Leaves out Maya" and map_top(tab).is_near(top, 1.0)
+  press(tab, 110, 20, is_tap: width < 500)
+  expect outcome(tab) == "110 cm, 20° tilt: Suits everyone" and map_top(tab).is_near(top, 1.0)
+}
+
+test "a click straight after typing enters the figure, and tries the dot that it began on" {
+  set_time_limit(120s)
+  (plan, depth, verdict) =
+    each((Example.bag_shelf.plan(), 22, "Suits everyone"), (hall, 36, "Leaves out Maya and Jonas"))
+
+  tab = open_in_window(plan, 1440, 900)
+  wait(1s)
+  tab.type("Shelf depth (cm)", "{depth}")
+  press(tab, 110, 20)
+  expect saved_plan(tab).shelf.depth == depth * cm
+  expect outcome(tab) == "110 cm, 20° tilt: {verdict}"
 }
