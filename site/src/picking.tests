@@ -189,3 +189,70 @@ test "a click straight after typing enters the figure, and tries the dot that it
   expect saved_plan(tab).shelf.depth == depth * cm
   expect outcome(tab) == "110 cm, 20° tilt: {verdict}"
 }
+
+test "in any window, and even at the ends of its scroll, trying a dot doesn't move the map" {
+  set_time_limit(120s)
+  (width, height, scroll) = each(
+    (390, 800, 1200.0),
+    (600, 2400, 0.0),
+    (960, 1000, 1000.0),
+    (960, 1000, 9000.0),
+    (1440, 900, 0.0),
+    (1440, 1100, 9000.0),
+  )
+
+  // This leaves out everyone, so the page starts long, and the first dot shortens it.
+  tab = open_in_window(hall, width, height)
+  tab.type("Try a height", "180")
+  tab.type("Try a tilt", "0")
+  tab.scroll_by(css("h1"), 0.0, scroll)
+  top = map_top(tab)
+  var dice = random.new(u64(width))
+  drawn = List.filled_by(5, _ => (90 + 5 * dice.below(5), 10 * dice.below(5)))
+  for (centimeters, degrees) in [(105, 20)] + drawn {
+    press(tab, centimeters, degrees, is_tap: dice.below(2) == 0)
+    expect shown(tab) == "{centimeters} cm, {degrees}° tilt" and map_top(tab).is_near(top, 1.0)
+  }
+}
+
+type Hand = steady | shaky | finger
+
+test "whatever a press enters first, it tries the dot that it began on" {
+  set_time_limit(120s)
+
+  // The first moves the answer off the dot, and the second redraws the map to another scale.
+  (field, typed, centimeters, degrees) =
+    each(("Shelf depth (cm)", "36", 105, 20), ("Hole heights (cm)", "60, 110, 160", 120, 30))
+  hand = each(Hand.all)
+  tab = open_in_window(hall, 1440, 900)
+  tab.type(field, typed)
+  if hand == :shaky {
+    (x, y) = on_map(F64(centimeters), F64(degrees))
+    map = tab.bounding_box(css(".map"))
+    (left, top) = (map.x + x * map.width / 500.0, map.y + y * map.height / 500.0)
+    tab.point_at(css("html"), left, top)
+    tab.pointer_down()
+    tab.point_at(css("html"), left + 1.0, top + 2.0)
+    tab.pointer_up()
+  } else {
+    press(tab, centimeters, degrees, is_tap: hand == :finger)
+  }
+
+  expect saved_plan(tab) != hall and shown(tab) == "{centimeters} cm, {degrees}° tilt"
+}
+
+test "in one column, a drag follows the pointer over a map that keeps still" {
+  set_time_limit(120s)
+  tab = open_in_window(hall, 960, 1000)
+  scroll_until_map_shows(tab, 1000)
+  top = map_top(tab)
+  point_at(tab, 110.0, 20.0)
+  tab.pointer_down()
+  for (centimeters, degrees) in [(130, 40), (90, 0), (105, 20), (110, 20)] {
+    point_at(tab, F64(centimeters), F64(degrees))
+    expect shown(tab) == "{centimeters} cm, {degrees}° tilt" and map_top(tab).is_near(top, 1.0)
+  }
+
+  tab.pointer_up()
+  expect shown(tab) == "110 cm, 20° tilt"
+}
