@@ -34,6 +34,11 @@
 
 body { background: light-dark(#eff2f6, #0c0f14); }
 
+/* holding.stet sets these, when it has to scroll past an end of the page. */
+@media screen {
+  html { padding-block: var(--room-above, 0) var(--room-below, 0); }
+}
+
 .page {
   display: grid;
   gap: 1rem;

@@ -192,13 +192,15 @@ test "a click straight after typing enters the figure, and tries the dot that it
 
 test "in any window, and even at the ends of its scroll, trying a dot doesn't move the map" {
   set_time_limit(120s)
+
+  // The whole map shows in each, or the test's own pointer would scroll to it.
   (width, height, scroll) = each(
-    (390, 800, 1200.0),
+    (390, 800, 900.0),
     (600, 2400, 0.0),
-    (960, 1000, 1000.0),
-    (960, 1000, 9000.0),
+    (960, 1000, 1100.0),
+    (960, 1200, 9000.0),
     (1440, 900, 0.0),
-    (1440, 1100, 9000.0),
+    (1440, 1400, 9000.0),
   )
 
   // This leaves out everyone, so the page starts long, and the first dot shortens it.
@@ -255,4 +257,21 @@ test "in one column, a drag follows the pointer over a map that keeps still" {
 
   tab.pointer_up()
   expect shown(tab) == "110 cm, 20° tilt"
+}
+
+test "a click after Enter goes by the map as it then is, and may land on a mark that it removes" {
+  set_time_limit(120s)
+  tab = open_in_window(hall, 1440, 1400)
+  point_at(tab, 110.0, 20.0)
+  enter(tab, "Shelf depth (cm)", "36")
+  press(tab, 110, 20)
+  expect shown(tab) == "110 cm, 20° tilt"
+
+  // Kiosk A's letter is over this setting, and goes with the ways.
+  wait(1s)
+  tab.type("Shelf depth (cm)", "22")
+  point_at(tab, 92.5, 0.0)
+  tab.pointer_down()
+  tab.pointer_up()
+  expect shown(tab) == "92.5 cm, 0° tilt" and tab.count(css(".kiosk-mark")) == 0
 }

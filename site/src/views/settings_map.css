@@ -1,7 +1,6 @@
 /* If this wrapped, the map would jump under the pointer when its hint gave way to the button. */
 .panel > header { flex-wrap: nowrap; white-space: nowrap; }
 
-.map { display: block; width: 100%; overflow: visible; cursor: crosshair; user-select: none; }
 text { fill: var(--muted-foreground); font-size: 13px; text-anchor: middle; }
 .height-tick { text-anchor: end; }
 .rule { fill: none; stroke: var(--border); }

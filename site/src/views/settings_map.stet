@@ -4,7 +4,6 @@ import ../chart {
   plot_size, plot_top, ticks,
 }
 import ../kiosk { Point }
-import ../picking { pick_setting }
 import ../plan { Setting }
 import ../state
 import ../survey { Bounds, Survey }
@@ -12,12 +11,12 @@ import ../units { Unit }
 import ../verdict { Need, passes }
 import ../wording { describe_shading }
 import ./edge_list { EdgeList }
+import ./map_surface { MapSurface }
 
 // Dots that are closer than this are drawn as specks, since rings would hide the shading.
 const ring_spacing = 18.0
 
 pub view SettingsMap() {
-  var is_pressed = false
   live spacing = dot_spacing(state.survey.bounds, state.plan.mount)
 
   <section class="panel">
@@ -29,23 +28,7 @@ pub view SettingsMap() {
         <button class="small screen-only" on.click={state.end_trial()}>"Back to the ★"</button>
       }
     </header>
-    // A finger may be starting to scroll, so it only picks when it lifts.
-    <svg
-      class="map"
-      viewBox="0 0 {chart_size} {chart_size}"
-      role="img"
-      aria-label="A map of height against tilt. Its edges are listed below."
-      on.pointerdown={
-        @is_pressed = event.button == 0
-        if @is_pressed and not event.touch { try_at(event) }
-      }
-      on.pointermove={if @is_pressed and not event.touch { try_at(event) }}
-      on.pointerup={
-        if @is_pressed { try_at(event) }
-        @is_pressed = false
-      }
-      on.pointercancel={@is_pressed = false}
-    >
+    <MapSurface>
       <Hatching/>
       <Axes bounds={state.survey.bounds} unit={state.unit}/>
       <Shading survey={state.survey}/>
@@ -55,15 +38,10 @@ pub view SettingsMap() {
       <EdgeNumbers survey={state.survey}/>
       <PairMarks bounds={state.survey.bounds}/>
       <Cursor at={chart_point(state.survey.bounds, state.shown)}/>
-    </svg>
+    </MapSurface>
     <Legend survey={state.survey} has_specks={@spacing < ring_spacing}/>
     <EdgeList/>
   </section>
-}
-
-fn try_at(event: PointerEvent) {
-  point = Point { x: event.x * chart_size / event.width, y: event.y * chart_size / event.height }
-  state.try_setting(pick_setting(state.survey.bounds, state.plan.mount, state.unit, point))
 }
 
 view Cursor(at: Point) {
