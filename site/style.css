@@ -34,9 +34,14 @@
 
 body { background: light-dark(#eff2f6, #0c0f14); }
 
-/* holding.stet sets these, when it has to scroll past an end of the page. */
 @media screen {
-  html { padding-block: var(--room-above, 0) var(--room-below, 0); }
+  html {
+    /* holding.stet sets these, when it has to scroll past an end of the page. */
+    padding-block: var(--room-above, 0) var(--room-below, 0);
+
+    /* A scroll bar that came with a longer verdict would push the map aside. */
+    overflow-y: scroll;
+  }
 }
 
 .page {
