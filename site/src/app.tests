@@ -1,6 +1,6 @@
 import test_tabs { css, open_blank_tab, open_tab }
 import ./fixtures { at, fixed_at, sam, simple, tia }
-import ./page_helpers { enter, open_with, saved_plan }
+import ./page_helpers { enter, headline, open_example, open_with, saved_plan }
 import ./plan { Light, Mount, Plan, Screen, Shelf, Traveler }
 import ./units { cm }
 
@@ -10,9 +10,8 @@ test "an example and the choice of units last through a reload" {
   tab = open_tab("/")
 
   // The next hole up passes too, but there Maya is only about 1° clear of the glare.
-  expect tab.texts(css(".answer h2")) == ["Mount it 105 cm high, tilted 20°"]
-  tab.click("Examples")
-  tab.click("A deep bag shelf")
+  expect headline(tab) == "Mount it 105 cm high, tilted 20°"
+  open_example(tab, "A deep bag shelf")
   tab.click("in")
   tab.reload()
   expect tab.texts(css(".answer strong")) == ["It leaves out Maya."]
@@ -24,8 +23,7 @@ test "Undo takes back an example and then an edit, and Redo goes forward again" 
   enter(tab, "Width (cm)", "40.0")
   expect tab.is_disabled("Undo")
   enter(tab, "Width (cm)", "31")
-  tab.click("Examples")
-  tab.click("A high ceiling")
+  open_example(tab, "A high ceiling")
   tab.click("Undo")
   expect tab.value("Width (cm)") == "31"
   tab.click("Undo")

@@ -4,7 +4,9 @@ import test_tabs { BrowserTab, css, open_blank_tab, open_tab }
 import ./choice { with_choice }
 import ./examples { Example }
 import ./fixtures { at, far_light, hall }
-import ./page_helpers { enter, open_with, saved_plan }
+import ./page_helpers {
+  answer, copy_link, enter, headline, open_earlier_plan, open_example, open_with, saved_plan, shown,
+}
 import ./plan { Mount, Plan, Setting, Traveler, max_stops }
 import ./units { Unit, cm, degree }
 
@@ -28,22 +30,12 @@ fn hall_with_choice() -> BrowserTab {
   tab
 }
 
-fn answer(tab: BrowserTab) -> List<Text> { tab.texts(css(".answer h2, .answer p")) }
-
 fn mount_it(centimeters: Int, degrees: Int, passing: Int, why: Str, of: Int = 45) -> List<Text> {
   [
     "Mount it {centimeters} cm high, tilted {degrees}°",
     "Everyone listed can see and touch the whole screen without glare at {passing} of the "
       + "mount's {of} settings. {why}",
   ]
-}
-
-// The side view's setting, which has to be the table's too.
-fn shown(tab: BrowserTab) -> Text {
-  [height, tilt] = tab.texts(css(".measure")) else panic("the side view has two measures")
-  expect tab.texts(css(".margins h2"))
-    == ["Each traveler at {height} high, tilted {tilt.replace(" tilt", "")}"]
-  "{height}, {tilt}"
 }
 
 // The hall's map runs from -5° to 50° and from 85 to 135 cm, over 436 units each way.
@@ -192,12 +184,6 @@ test "in one column, the map keeps still under the pointer when the button comes
   }
 }
 
-fn open_copied_link(tab: BrowserTab) -> BrowserTab {
-  tab.click("Copy link")
-  link = tab.copied() else panic("a link was copied")
-  open_tab("/#{link.cut('#').1 else panic("a link has a plan")}", browser: "another")
-}
-
 test "a choice lasts through a reload, a link and a change of units" {
   tab = hall_with_choice()
   tab.reload()
@@ -205,10 +191,10 @@ test "a choice lasts through a reload, a link and a change of units" {
 
   // A trial isn't part of the link.
   try_at(tab, 120, 10)
-  other = open_copied_link(tab)
+  other = open_tab(copy_link(tab), browser: "another")
   expect answer(other) == mount_it(110, 20, 3, chosen) and shown(other) == "110 cm, 20° tilt"
   other.click("in")
-  expect answer(other)[0] == "Mount it 43.31 in high, tilted 20°"
+  expect headline(other) == "Mount it 43.31 in high, tilted 20°"
 
   // The hole at 110 cm is typed back as it's shown, which is rounded.
   enter(other, "Hole heights (in)", "41.34, 43.31, 50")
@@ -218,13 +204,11 @@ test "a choice lasts through a reload, a link and a change of units" {
 
 test "a choice goes into Earlier plans with its plan, and not into an example" {
   tab = hall_with_choice()
-  tab.click("Examples")
-  tab.click("A high ceiling")
-  expect answer(tab)[0] == "Mount it 120 cm high, tilted 10°" and answer(tab)[1].ends_with(roomiest)
+  open_example(tab, "A high ceiling")
+  expect headline(tab) == "Mount it 120 cm high, tilted 10°" and answer(tab)[1].ends_with(roomiest)
   expect not tab.is_visible(clear)
   tab.reload()
-  tab.click("Earlier plans")
-  tab.click(css("[role=menuitem] span", text: "Plan 1: 34 × 27 cm, 3 travelers"))
+  open_earlier_plan(tab, "Plan 1: 34 × 27 cm, 3 travelers")
   expect answer(tab) == mount_it(110, 20, 3, chosen)
 }
 
@@ -250,8 +234,7 @@ test "so do a saved plan and an earlier plan" {
   tab.store(:local, "earlier_plans", "[{old_hall}]")
   tab.visit("/")
   expect answer(tab) == mount_it(115, 10, 6, roomiest) and not tab.is_visible(clear)
-  tab.click("Earlier plans")
-  tab.click(css("[role=menuitem] span", text: "Plan 1: 34 × 27 cm, 3 travelers"))
+  open_earlier_plan(tab, "Plan 1: 34 × 27 cm, 3 travelers")
   expect answer(tab) == mount_it(105, 20, 3, roomiest) and not tab.is_visible(clear)
 }
 
@@ -280,7 +263,8 @@ test "a choice that an edit spoils isn't the answer until it works again" {
   tab = hall_with_choice()
   enter(tab, field, spoiled)
   expected = mount_it(105, 20, 2, roomiest) + [unused("110 cm high, tilted 20°", reason)]
-  expect answer(tab) == expected and answer(open_copied_link(tab)) == expected
+  expect answer(tab) == expected
+  expect answer(open_tab(copy_link(tab), browser: "another")) == expected
   expect star(tab) == "{star_at_105_20} ★ Suggested" and shown(tab) == "105 cm, 20° tilt"
   tab.reload()
   enter(tab, field, mended)
@@ -411,7 +395,7 @@ test "a plan with a hole that only reads like its choice opens as it always did"
   plan = Plan { ..hall, mount, choice: at(110, 20) }
   tab = open_with(plan)
   tab.click("in")
-  expect answer(tab)[0] == "Mount it 41.34 in high, tilted 20°" and saved_plan(tab) == plan
+  expect headline(tab) == "Mount it 41.34 in high, tilted 20°" and saved_plan(tab) == plan
   enter(tab, "Hole heights (in)", "41.34, 43.31, 50")
   expect_chosen_in_inches(tab, "43.31", 2, 15)
 }
@@ -421,8 +405,7 @@ test "the hint about choosing shows only while a setting passes" {
   hint = "To choose another setting, try it first."
   tab = open_tab("/")
   for example in Example.all {
-    tab.click("Examples")
-    tab.click(example.title)
+    open_example(tab, example.title)
     expect tab.is_visible(hint) == (tab.count(css(".dot.passes")) > 0)
   }
 }

@@ -1,7 +1,7 @@
 import json
 import test_tabs { BrowserTab, css, open_blank_tab, open_tab, wait }
 import ./fixtures { at, fixed_at }
-import ./page_helpers { enter, saved_plan }
+import ./page_helpers { enter, open_example, open_from, saved_plan }
 import ./plan { Plan }
 import ./units { cm }
 
@@ -9,8 +9,7 @@ with test_tabs
 
 fn set_aside_shelf(tab: BrowserTab, depth: Int) {
   enter(tab, "Shelf depth (cm)", "{depth}")
-  tab.click("Examples")
-  tab.click("Check-in hall")
+  open_example(tab, "Check-in hall")
 }
 
 // The text of one part of each entry, newest first.
@@ -50,8 +49,6 @@ fn open_with_undated() -> BrowserTab {
   tab
 }
 
-fn open_link(tab: BrowserTab, plan: Plan) { tab.visit("/#plan={json.encode(plan)}") }
-
 fn stored_plans(tab: BrowserTab) -> List<Plan> {
   json.try_decode<List<Plan>>(tab.stored(:local, "earlier_plans") else "") else panic("unreadable")
 }
@@ -59,15 +56,15 @@ fn stored_plans(tab: BrowserTab) -> List<Plan> {
 test "a plan keeps its first date, or its lack of one, however often it's set aside" {
   set_time_limit(120s)
   tab = open_with_undated()
-  open_link(tab, plans[3])
+  open_from(tab, :link(plans[3]))
   dates = listed(tab, "small")
   expect dates.size == 1 and dates[0].starts_with("Set aside Mar 1, 2027, 9:00")
 
   // The last plan goes into the list a day later, and then one that's there is set aside again.
   wait(24h)
-  open_link(tab, plans[each(0..3)])
+  open_from(tab, :link(plans[each(0..3)]))
   wait(24h)
-  open_link(tab, plans[3])
+  open_from(tab, :link(plans[3]))
   tab.reload()
   [newest, first] = listed(tab, "small") else panic("two plans have dates")
   expect newest.starts_with("Set aside Mar 2, 2027, 9:00") and first == dates[0]
@@ -112,10 +109,10 @@ fn start_to_remove_by_keys(tab: BrowserTab, number: Int) {
 test "the keyboard removes any one plan, dated or not, and touches nothing else" {
   set_time_limit(120s)
   tab = open_with_undated()
-  open_link(tab, plans[3])
+  open_from(tab, :link(plans[3]))
 
   // The open plan is in the list too.
-  open_link(tab, plans[1])
+  open_from(tab, :link(plans[1]))
   dates = listed(tab, "small")
   index = each(0..4)
   start_to_remove_by_keys(tab, index + 1)
@@ -136,7 +133,7 @@ test "the plan that was asked about goes, whatever another tab does meanwhile" {
   tab = open_with_undated()
   other = open_tab("/")
   start_to_remove(tab, 2)
-  open_link(other, plans[3])
+  open_from(other, :link(plans[3]))
   number = each(1, 2, 3)
   start_to_remove(other, number)
   other.click("Remove")

@@ -4,7 +4,7 @@ import random
 import test_tabs { BrowserTab, css, open_blank_tab, open_tab, wait }
 import ./choice { with_choice }
 import ./fixtures { at, hall }
-import ./page_helpers { enter, link_to, open_with, saved_plan }
+import ./page_helpers { Source, enter, link_to, open_from, open_with, saved_plan }
 import ./plan { Plan }
 
 with test_tabs
@@ -63,27 +63,12 @@ fn do_chore(tab: BrowserTab, chore: Chore) {
   }
 }
 
-type Source = link | example | earlier_plan
-
-fn open_from(tab: BrowserTab, source: Source) {
-  match source {
-    :link => tab.visit("/#plan={json.encode(plan_b)}")
-    :example => {
-      tab.click("Examples")
-      tab.click("A high ceiling")
-    }
-    :earlier_plan => {
-      tab.click("Earlier plans")
-      tab.click(css("[role=menuitem] span", showing: "Plan 1:"))
-    }
-  }
-}
-
 test "wherever a link is cut, the warning is printed, and lasts until a plan is opened" {
   set_time_limit(120s)
   tab = open_tab(link_to(plan_b))
   tab.visit(link_to(plan_a))
   link = link_to(plan_b)
+  sources: List<Source> = [:link(plan_b), :example, :oldest_earlier_plan]
   for i, chore in Chore.all {
     // These fall at each place in an escape such as %7D, and go on to leave just "#plan=".
     tab.visit(cut_short(link, [1, 2, 3, 100, 501, link.size - "/#plan=".size][i]))
@@ -93,7 +78,7 @@ test "wherever a link is cut, the warning is printed, and lasts until a plan is 
     tab.set_printing(true)
     expect said(tab)[0] == damaged and tab.texts(css(".tab-notice button")).is_empty()
     tab.set_printing(false)
-    open_from(tab, Source.all[i % 3])
+    open_from(tab, sources[i % 3])
     expect said(tab).size == 1
   }
 }
@@ -180,7 +165,7 @@ test "whatever three tabs do, each has its own plan or says that it hasn't" {
     }
 
     match deed {
-      :open_link => tab.visit("/#plan={json.encode([plan_a, plan_b, hall][dice.below(3)])}")
+      :open_link => open_from(tab, :link([plan_a, plan_b, hall][dice.below(3)]))
       :open_example => open_from(tab, :example)
       :amend => enter(tab, "Viewing limit (°)", "{50 + dice.below(3)}")
       :reload => tab.reload()

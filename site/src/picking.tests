@@ -1,9 +1,8 @@
-import json
 import random
 import test_tabs { BrowserTab, css, open_blank_tab, open_tab, wait }
 import ./examples { Example }
 import ./fixtures { hall, simple }
-import ./page_helpers { enter, open_with, saved_plan }
+import ./page_helpers { enter, headline, open_example, open_with, saved_plan, shown }
 import ./plan { Plan }
 import ./units { cm, degree }
 
@@ -21,8 +20,6 @@ fn point_at(tab: BrowserTab, centimeters: F64, degrees: F64) {
   tab.point_at(css(".map"), x, y)
 }
 
-fn shown(tab: BrowserTab) -> Text { tab.texts(css(".measure")).join(", ") }
-
 test "a drag on the map tries settings, and snaps to a dot, but the suggestion stays" {
   tab = open_tab("/")
   tab.resize(1440, 1000)
@@ -35,7 +32,7 @@ test "a drag on the map tries settings, and snaps to a dot, but the suggestion s
   tab.pointer_up()
   point_at(tab, 95.0, 40.0)
   expect shown(tab) == "110 cm, 20° tilt" and tab.attribute(css(".cursor"), "cy") == "230"
-  expect tab.texts(css(".answer h2")) == ["Mount it 105 cm high, tilted 20°"]
+  expect headline(tab) == "Mount it 105 cm high, tilted 20°"
   tab.click("Back to the ★")
   expect shown(tab) == "105 cm, 20° tilt"
 }
@@ -81,8 +78,7 @@ test "picking the suggestion, or opening an example, ends a trial" {
   enter(tab, "Hole heights (cm)", "110")
   expect shown(tab) == "110 cm, 20° tilt"
   tab.type("Try a tilt", "31")
-  tab.click("Examples")
-  tab.click("Check-in hall")
+  open_example(tab, "Check-in hall")
   expect shown(tab) == "105 cm, 20° tilt"
 }
 
@@ -132,16 +128,6 @@ test "the arrow keys stop at every hole and tilt stop, both ways and in either u
   }
 }
 
-// A phone's has a touch screen.
-fn open_in_window(plan: Plan, width: Int, height: Int) -> BrowserTab {
-  tab = open_blank_tab()
-  if width < 500 { tab.add_touch_screen() }
-  tab.resize(width, height)
-  tab.store(:local, "plan", json.encode(plan))
-  tab.visit("/")
-  tab
-}
-
 fn scroll_until_map_shows(tab: BrowserTab, window_height: Int) {
   map = tab.bounding_box(css(".map"))
   tab.scroll_by(css("h1"), 0.0, (map.y + map.height - F64(window_height)).ceil())
@@ -167,7 +153,7 @@ fn map_top(tab: BrowserTab) -> F64 { tab.bounding_box(css(".map")).y }
 test "in one column, a click or a tap tries its dot, and the map stays where it was" {
   set_time_limit(120s)
   (width, height) = each((960, 1000), (600, 900), (390, 800))
-  tab = open_in_window(hall, width, height)
+  tab = open_with(hall, window: (width, height))
   scroll_until_map_shows(tab, height)
   top = map_top(tab)
   expect (top + tab.bounding_box(css(".map")).height).is_near(F64(height), 1.0)
@@ -182,7 +168,7 @@ test "a click straight after typing enters the figure, and tries the dot that it
   (plan, depth, verdict) =
     each((Example.bag_shelf.plan(), 22, "Suits everyone"), (hall, 36, "Leaves out Maya and Jonas"))
 
-  tab = open_in_window(plan, 1440, 900)
+  tab = open_with(plan, window: (1440, 900))
   wait(1s)
   tab.type("Shelf depth (cm)", "{depth}")
   press(tab, 110, 20)
@@ -204,7 +190,7 @@ test "in any window, and even at the ends of its scroll, trying a dot doesn't mo
   )
 
   // This leaves out everyone, so the page starts long, and the first dot shortens it.
-  tab = open_in_window(hall, width, height)
+  tab = open_with(hall, window: (width, height))
   tab.type("Try a height", "180")
   tab.type("Try a tilt", "0")
   tab.scroll_by(css("h1"), 0.0, scroll)
@@ -226,7 +212,7 @@ test "whatever a press enters first, it tries the dot that it began on" {
   (field, typed, centimeters, degrees) =
     each(("Shelf depth (cm)", "36", 105, 20), ("Hole heights (cm)", "60, 110, 160", 120, 30))
   hand = each(Hand.all)
-  tab = open_in_window(hall, 1440, 900)
+  tab = open_with(hall, window: (1440, 900))
   tab.type(field, typed)
   if hand == :shaky {
     (x, y) = on_map(F64(centimeters), F64(degrees))
@@ -245,7 +231,7 @@ test "whatever a press enters first, it tries the dot that it began on" {
 
 test "in one column, a drag follows the pointer over a map that keeps still" {
   set_time_limit(120s)
-  tab = open_in_window(hall, 960, 1000)
+  tab = open_with(hall, window: (960, 1000))
   scroll_until_map_shows(tab, 1000)
   top = map_top(tab)
   point_at(tab, 110.0, 20.0)
@@ -261,7 +247,7 @@ test "in one column, a drag follows the pointer over a map that keeps still" {
 
 test "a click after Enter goes by the map as it then is, and may land on a mark that it removes" {
   set_time_limit(120s)
-  tab = open_in_window(hall, 1440, 1400)
+  tab = open_with(hall, window: (1440, 1400))
   point_at(tab, 110.0, 20.0)
   enter(tab, "Shelf depth (cm)", "36")
   press(tab, 110, 20)

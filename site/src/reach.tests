@@ -1,11 +1,9 @@
 // An arm can't go through the glass.
 import test_tabs { css }
-import ./examples { Example }
-import ./page_helpers { enter, open_with }
+import ./fixtures { hall }
+import ./page_helpers { enter, headline, open_with }
 import ./plan { Mount, Plan, Shelf, Traveler }
 import ./units { cm, degree }
-
-const hall = Example.check_in_hall.plan()
 
 // Maya's shoulder is 16.13 cm from the bottom edge, and under the plane of the screen. With 27 cm
 // of glass and 17 cm sideways, she needs hypot(43.13, 17), which is 46.36 cm.
@@ -24,7 +22,7 @@ test "from under the screen, an arm has to go over its edge" with test_tabs {
   expect tab.count(css(".arc.unmet")) == 1
   tab.click("Travelers")
   enter(tab, "Reach (cm)", "47")
-  expect tab.texts(css(".answer h2")) == ["Mount it 110 cm high, tilted 80°"]
+  expect headline(tab) == "Mount it 110 cm high, tilted 80°"
   expect tab.texts(css(".margin"))[0] == "0.6 cm to spare"
   expect tab.count(css(".arc.unmet")) == 0
 }

@@ -1,7 +1,7 @@
 // A screen has to fit between the floor and the light.
 import test_tabs { css }
 import ./fixtures { at, hall, near_light }
-import ./page_helpers { enter, open_with }
+import ./page_helpers { enter, headline, open_with }
 import ./plan { Light, Mount, Plan, Screen, Setting, Shelf, Traveler }
 import ./suggestion { suggest }
 import ./survey { Survey }
@@ -20,7 +20,7 @@ const near_floor = Plan {
 
 test "a screen that's into the floor isn't suggested" with test_tabs {
   tab = open_with(near_floor)
-  expect tab.texts(css(".answer h2")) == ["Mount it 30 cm high, tilted 38°"]
+  expect headline(tab) == "Mount it 30 cm high, tilted 38°"
   expect tab.has_text(css(".answer p"), " at 1 of the mount's 2 settings.")
   expect tab.count(css(".glass")) == 1 and tab.count(css(".glass.unmet")) == 0
   tab.type("Try a tilt", "40")
@@ -32,13 +32,13 @@ test "a screen that's into the floor isn't suggested" with test_tabs {
 
 test "a screen may be level with the light, but no higher" with test_tabs {
   tab = open_with(near_light)
-  expect tab.texts(css(".answer h2")) == ["No setting on this mount suits everyone"]
+  expect headline(tab) == "No setting on this mount suits everyone"
   expect tab.texts(css(".answer p"))
     == ["The closest is 180 cm high, tilted 0°. It leaves out Jonas."]
   expect tab.texts(css(".answer li")) == ["The screen is 5.0 cm above the light."]
   expect tab.texts(css(".margin.unmet")) == ["5.0 cm above the light"]
   enter(tab, "Hole heights (cm)", "175, 180")
-  expect tab.texts(css(".answer h2")) == ["Mount it 175 cm high, tilted 0°"]
+  expect headline(tab) == "Mount it 175 cm high, tilted 0°"
   expect tab.has_text(css(".answer p"), " at 1 of the mount's 2 settings.")
 }
 

@@ -1,6 +1,6 @@
 import test_tabs { css, open_tab }
 import ./fixtures { at, fixed_at, sam, simple, tia }
-import ./page_helpers { enter, open_with, saved_plan }
+import ./page_helpers { copy_link, enter, open_earlier_plan, open_from, open_with, saved_plan }
 import ./plan { Plan, Traveler }
 
 with test_tabs
@@ -8,11 +8,10 @@ with test_tabs
 test "a link opens the same plan in another browser, just once" {
   sent = Plan { ..simple, travelers: [Traveler { ..sam, name: "Zoë #1 & 100%+" }] }
   sender = open_with(sent)
-  sender.click("Copy link")
-  link = sender.copied() else ""
-  expect link.starts_with("http") and not link.contains(" ")
+  link = copy_link(sender)
+  expect sender.copied() is some(whole) and whole.starts_with("http") and not whole.contains(" ")
 
-  receiver = open_tab("/#{link.cut('#').1 else ""}", browser: "another")
+  receiver = open_tab(link, browser: "another")
   expect saved_plan(receiver) == sent and receiver.is_enabled("Undo")
   enter(receiver, "Width (cm)", "31")
   receiver.reload()
@@ -30,7 +29,7 @@ test "a link that's cut short or out of range changes nothing" {
 test "a link with a shared or blank name still says just who is left out" {
   travelers: List<Traveler> = [Traveler { ..tia, name: "Sam " }, sam, Traveler { ..sam, name: "" }]
   tab = open_with(simple)
-  tab.visit("/#plan={json.encode(Plan { ..fixed_at(at(140, 0)), travelers })}")
+  open_from(tab, :link(Plan { ..fixed_at(at(140, 0)), travelers }))
   expect tab.texts(css(".answer strong")) == ["It leaves out Sam 2 and Traveler."]
   expect saved_plan(tab).travelers.map(it => it.name) == ["Sam", "Sam 2", "Traveler"]
 }
@@ -38,10 +37,9 @@ test "a link with a shared or blank name still says just who is left out" {
 test "the plan that a link replaced can be brought back once the link's tab is closed" {
   own = open_with(simple)
   enter(own, "Width (cm)", "31")
-  open_tab("/#plan={json.encode(fixed_at(at(140, 0)))}").close()
+  open_from(own, :link_in_new_tab(fixed_at(at(140, 0))))
   expect own.value("Width (cm)") == "40"
   expect own.is_visible("Earlier plans")
-  own.click("Earlier plans")
-  own.click(css("[role=menuitem] span", text: "Plan 1: 31 × 20 cm, 2 travelers"))
+  open_earlier_plan(own, "Plan 1: 31 × 20 cm, 2 travelers")
   expect own.value("Width (cm)") == "31"
 }

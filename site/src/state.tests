@@ -1,23 +1,9 @@
-import json
 import test_tabs { BrowserTab, css, open_tab, role }
 import ./fixtures { at, fixed_at, sam, simple, tia }
-import ./page_helpers { enter, open_with, saved_plan }
+import ./page_helpers { Source, enter, open_earlier_plan, open_from, open_with, saved_plan }
 import ./plan { Traveler }
 
 with test_tabs
-
-type Opening = example | link_here | link_in_new_tab
-
-fn open_another(tab: BrowserTab, opening: Opening, linked: Plan) {
-  match opening {
-    :example => {
-      tab.click("Examples")
-      tab.click("A high ceiling")
-    }
-    :link_here => tab.visit("/#plan={json.encode(linked)}")
-    :link_in_new_tab => open_tab("/#plan={json.encode(linked)}").close()
-  }
-}
 
 // Picks each entry of the menu in turn.
 fn plans_on_offer(tab: BrowserTab) -> List<Plan> {
@@ -27,8 +13,7 @@ fn plans_on_offer(tab: BrowserTab) -> List<Plan> {
   tab.press("escape")
   var plans = List<Plan>()
   for title in titles {
-    tab.click("Earlier plans")
-    tab.click(css("[role=menuitem] span", text: title))
+    open_earlier_plan(tab, title)
     plans.push(saved_plan(tab))
   }
 
@@ -39,10 +24,11 @@ test "however plans are opened, each one that was worked on can be had after a r
   set_time_limit(120s)
   tab = open_with(simple)
   var worked_on = List<Plan>()
-  for i, opening in [each(Opening.all), each(Opening.all)] {
+  for i, kind in [each(0..3), each(0..3)] {
     enter(tab, "Light width (cm)", "{50 + i}")
     worked_on.push(saved_plan(tab))
-    open_another(tab, opening, fixed_at(at(140 + i, 0)))
+    linked = fixed_at(at(140 + i, 0))
+    open_from(tab, [Source.example, :link(linked), :link_in_new_tab(linked)][kind])
   }
 
   // Bringing one back replaces a plan too, so a second look has to find that one.
@@ -56,8 +42,8 @@ test "however plans are opened, each one that was worked on can be had after a r
 
 test "an example that wasn't changed, or a plan that's opened over itself, isn't set aside" {
   tab = open_tab("/")
-  open_another(tab, :link_here, simple)
-  open_another(tab, :link_here, simple)
+  open_from(tab, :link(simple))
+  open_from(tab, :link(simple))
   expect saved_plan(tab) == simple and plans_on_offer(tab).is_empty()
 }
 

@@ -1,6 +1,6 @@
 import test_tabs { css, open_tab }
 import ../fixtures { at, fixed_at, sam, simple }
-import ../page_helpers { enter, open_with }
+import ../page_helpers { enter, headline, open_with }
 import ../plan { Mount, Plan, Traveler, max_travelers }
 import ../units { cm, degree }
 
@@ -12,7 +12,7 @@ test "the answer gives the best setting, and counts those that pass" {
     mount: Mount { holes: [120 * cm], stops: [0, 17 * degree, 20 * degree] },
   })
 
-  expect tab.texts(css(".answer h2")) == ["Mount it 120 cm high, tilted 17°"]
+  expect headline(tab) == "Mount it 120 cm high, tilted 17°"
   expect tab.has_text(css(".answer p"), " at 2 of the mount's 3 settings.")
   expect tab.has_text(css(".answer p"), "This one has the most room to spare.")
 }
@@ -24,7 +24,7 @@ test "the only setting that passes isn't said to have the most room" {
 
 test "if none passes, it names who is left out of the closest, and why" {
   tab = open_with(Plan { ..simple, mount: Mount { holes: [120 * cm, 140 * cm], stops: [0] } })
-  expect tab.texts(css(".answer h2")) == ["No setting on this mount suits everyone"]
+  expect headline(tab) == "No setting on this mount suits everyone"
   expect tab.texts(css(".answer p"))
     == ["The closest is 140 cm high, tilted 0°. It leaves out Sam."]
   expect tab.texts(css(".answer li")) == ["Sam can't reach the top corners: 7.1 cm short."]

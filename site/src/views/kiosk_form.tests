@@ -1,6 +1,6 @@
 import test_tabs { css, open_tab }
 import ../fixtures { at, fixed_at, simple }
-import ../page_helpers { enter, open_with, saved_plan }
+import ../page_helpers { enter, headline, open_with, saved_plan }
 import ../plan { Light, Mount, Plan, Screen, Shelf }
 
 with test_tabs
@@ -55,7 +55,7 @@ test "the answer follows the mount" {
   tab = open_with(fixed_at(at(120, 0)))
   expect tab.texts(css(".answer strong")) == ["It leaves out Tia."]
   enter(tab, "Tilt stops (°)", "0, 17.5")
-  expect tab.texts(css(".answer h2")) == ["Mount it 120 cm high, tilted 17.5°"]
+  expect headline(tab) == "Mount it 120 cm high, tilted 17.5°"
 }
 
 test "adding a hole in inches leaves the others where they were" {
@@ -64,7 +64,7 @@ test "adding a hole in inches leaves the others where they were" {
   enter(tab, "Hole heights (in)", "{tab.value("Hole heights (in)")}, 60")
   tab.click("cm")
   expect tab.value("Hole heights (cm)") == "120, 152.4"
-  expect tab.texts(css(".answer h2")) == ["Mount it 120 cm high, tilted 17°"]
+  expect headline(tab) == "Mount it 120 cm high, tilted 17°"
 }
 
 test "a list with a comma between two digits is refused, and the answer stays" {
@@ -79,7 +79,7 @@ test "a list with a comma between two digits is refused, and the answer stays" {
 
   for (field, typed, kept) in lists {
     enter(tab, field, typed)
-    expect tab.texts(css(".answer h2")) == ["Mount it 105 cm high, tilted 20°"]
+    expect headline(tab) == "Mount it 105 cm high, tilted 20°"
     expect tab.texts(css(".entry small")).first()
       == "Put a space after each comma, and use a point for decimals. Still using {kept}."
   }
@@ -88,6 +88,6 @@ test "a list with a comma between two digits is refused, and the answer stays" {
 test "a list with spaces may have decimal points, and a comma at its end" {
   tab = open_tab("/")
   enter(tab, "Tilt stops (°)", each("0, 12.5, 25", "0 12.5 25", "0, 12.5, 25,"))
-  expect tab.texts(css(".answer h2")) == ["Mount it 115 cm high, tilted 12.5°"]
+  expect headline(tab) == "Mount it 115 cm high, tilted 12.5°"
   expect tab.has_text(css(".answer p"), " at 3 of the mount's 27 settings.")
 }

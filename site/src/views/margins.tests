@@ -1,6 +1,6 @@
 import test_tabs { css }
 import ../fixtures { at, fixed_at }
-import ../page_helpers { enter, open_with }
+import ../page_helpers { enter, headline, open_with }
 
 with test_tabs
 
@@ -41,5 +41,5 @@ test "a trial that the mount doesn't offer is marked, even if it passes" {
   expect tab.texts(css(".margins h2")) == ["Each traveler at 120 cm high, tilted 17°"]
   expect tab.texts(css(".badge")) == ["Not on this mount", "Suits everyone"]
   expect tab.count(css(".margin.unmet")) == 0
-  expect tab.texts(css(".answer h2")) == ["No setting on this mount suits everyone"]
+  expect headline(tab) == "No setting on this mount suits everyone"
 }

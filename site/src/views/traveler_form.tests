@@ -1,6 +1,6 @@
 import test_tabs { BrowserTab, css, open_tab }
 import ../fixtures { at, fixed_at, sam, tia }
-import ../page_helpers { enter, open_with, saved_plan }
+import ../page_helpers { enter, headline, open_with, saved_plan }
 import ../plan { Plan, Posture }
 import ../units { cm }
 
@@ -34,7 +34,7 @@ test "a tenth of a millimeter of reach decides the answer" {
   enter(tab, field("Sam", "Reach (cm)"), "67.08")
   expect tab.texts(css(".answer li")) == ["Sam can't reach the top corners: 0.1 cm short."]
   enter(tab, field("Sam", "Reach (cm)"), "67.09")
-  expect tab.texts(css(".answer h2")) == ["Mount it 140 cm high, tilted 0°"]
+  expect headline(tab) == "Mount it 140 cm high, tilted 0°"
 }
 
 test "a name is never blank or shared" {
@@ -84,7 +84,7 @@ test "choosing Seated keeps the measurements, and warns of a standing height" {
     == ["This looks like a standing height. Enter their eye height when seated."]
   expect tab.count(css(".traveler .warning")) == 1
   expect tab.value(field("Jonas", "Eye height (cm)")) == "182"
-  expect tab.texts(css(".answer h2")) == ["Mount it 105 cm high, tilted 20°"]
+  expect headline(tab) == "Mount it 105 cm high, tilted 20°"
   enter(tab, field("Jonas", "Eye height (cm)"), "140.01")
   expect warnings(tab, "Jonas").size == 1
   enter(tab, field("Jonas", "Eye height (cm)"), "140")
@@ -114,7 +114,7 @@ test "without Lin, the hall has the same answer" {
   tab.click("Travelers")
   tab.click("Remove Lin")
   expect tab.texts(css(".margins strong")) == ["Maya", "Jonas"]
-  expect tab.texts(css(".answer h2")) == ["Mount it 105 cm high, tilted 20°"]
+  expect headline(tab) == "Mount it 105 cm high, tilted 20°"
   expect tab.has_text(css(".answer p"), " at 3 of the mount's 45 settings.")
 }
 

@@ -2,7 +2,7 @@ import test_tabs { BrowserTab, css, open_tab, wait }
 import ../choice { with_choice }
 import ../examples { Example }
 import ../fixtures { at, far_light, hall, narrow_view, near_light, too_high }
-import ../page_helpers { enter, open_with, saved_plan }
+import ../page_helpers { enter, headline, open_example, open_with, saved_plan }
 import ../plan { Plan, Shelf }
 import ../units { cm }
 
@@ -18,15 +18,12 @@ fn way(tab: BrowserTab, name: Str) -> Text {
   tab.texts(css(".way-{name} p")).join(" ")
 }
 
-fn answer(tab: BrowserTab) -> Text { tab.texts(css(".answer h2")).join("") }
-
 const deep_shelf_way = "Change its depth from 36 cm to 29 cm, and mount the screen 110 cm high, "
   + "tilted 10°. Tightest margin: 0.5 cm to spare (Maya, reach)."
 
 test "a deep shelf can be made shallower, and no other change helps" {
   tab = open_tab("/")
-  tab.click("Examples")
-  tab.click("A deep bag shelf")
+  open_example(tab, "A deep bag shelf")
   expect tab.texts(css(".answer p"))
     == ["The closest is 115 cm high, tilted 10°. It leaves out Maya."]
   expect way(tab, "shelf") == deep_shelf_way
@@ -40,7 +37,8 @@ test "Apply makes that change alone, and one Undo brings back the same ways" {
   tab = open_with(Example.bag_shelf.plan())
   wait(1s)
   tab.click(apply_shelf)
-  expect tab.value("Shelf depth (cm)") == "29" and answer(tab) == "Mount it 110 cm high, tilted 10°"
+  expect tab.value("Shelf depth (cm)") == "29"
+    and headline(tab) == "Mount it 110 cm high, tilted 10°"
   expect tab.has_text(css(".answer p"), " at 1 of the mount's 45 settings.")
   expect saved_plan(tab) == Plan { ..hall, shelf: Shelf { ..hall.shelf, depth: 29 * cm } }
   wait(1s)
@@ -62,7 +60,7 @@ test "in inches the shelf goes to a half inch" {
     == "A: 37.4 in high, tilted 0°, for Maya. B: 49.21 in high, tilted 10°, for Lin and Jonas."
   tab.click(apply_shelf)
   expect tab.value("Shelf depth (in)") == "11.5"
-  expect answer(tab) == "Mount it 43.31 in high, tilted 10°"
+  expect headline(tab) == "Mount it 43.31 in high, tilted 10°"
 }
 
 test "a mount with few holes needs a shallower shelf" {
@@ -101,7 +99,7 @@ test "Apply works by keyboard, ends a trial, and leaves the promised margin in t
   tab.type("Try a tilt", "80")
   wait(1s)
   tab.press_in(button, "enter")
-  expect answer(tab) == "Mount it {promised}" and tab.is_focused(css(".answer"))
+  expect headline(tab) == "Mount it {promised}" and tab.is_focused(css(".answer"))
   expect tab.texts(css(".margins h2")) == ["Each traveler at {promised}"]
   expect tab.texts(css(".margin")).has(margin)
 }
@@ -118,7 +116,7 @@ test "Apply keeps a choice, and the answer is still the setting that was promise
   tab = open_with(with_choice(far_light, at(120, 10)))
   expect way(tab, name).contains("mount the screen {promised}. Tightest margin: {margin} ")
   tab.click(button)
-  expect answer(tab) == "Mount it {promised}" and tab.texts(css(".margin")).has(margin)
+  expect headline(tab) == "Mount it {promised}" and tab.texts(css(".margin")).has(margin)
   expect tab.has_text(css(".answer"), "You chose this one.") == is_chosen
   expect saved_plan(tab).choice == at(120, 10)
 }
@@ -160,10 +158,7 @@ test "old ways go at once, however the plan or the unit changes" {
     :typing => enter(tab, "Width (cm)", "35")
     :unit => tab.click("in")
     :another_tab => enter(other, "Width (cm)", "35")
-    :example => {
-      tab.click("Examples")
-      tab.click("A mount with few holes")
-    }
+    :example => open_example(tab, "A mount with few holes")
   }
 
   expect tab.count(css(".ways li, .kiosk-mark")) == 0 and tab.is_visible("Working them out…")
@@ -211,7 +206,7 @@ test "both kiosks are marked on the map, and trying one says who it leaves out" 
   expect tab.texts(css(".badge")) == ["Leaves out Lin and Jonas"]
   expect tab.count(css(".kiosk [aria-pressed=true]")) == 1 and tab.is_focused("Try kiosk A")
   expect tab.attribute("Try kiosk A", "aria-pressed") == "true"
-  expect answer(tab) == "No setting on this mount suits everyone"
+  expect headline(tab) == "No setting on this mount suits everyone"
   expect tab.count(css(".dot.passes")) == 0
   expect saved_plan(tab) == Example.bag_shelf.plan() and tab.is_disabled("Undo")
 }
@@ -239,7 +234,7 @@ test "on a phone the ways fit, and trying a kiosk brings the side view into sigh
   picture = tab.bounding_box(css(".side-view"))
   expect picture.y >= 0.0 and picture.y + picture.height <= 741.0
   tab.click(apply_light)
-  expect answer(tab) == "Mount it 105 cm high, tilted 20°"
+  expect headline(tab) == "Mount it 105 cm high, tilted 20°"
   expect tab.bounding_box(css(".answer")).y >= 0.0
 }
 
@@ -260,7 +255,7 @@ test "a drag of the light takes the old ways away, and the side view holds still
   for (distance, passes) in [(170.0, false), (90.0, true), (160.0, false)] {
     tab.point_at(css(".side-view"), distance, -273.0)
     wait(1s)
-    expect answer(tab).starts_with("Mount it") == passes
+    expect headline(tab).starts_with("Mount it") == passes
     expect tab.is_visible("Ways to suit everyone") == not passes
     expect tab.count(css(".ways li, .kiosk-mark")) == 0
     expect room_for_ways(tab).is_near(before, 0.5)
@@ -278,7 +273,7 @@ test "ways that a drag calls for wait until the light is let go" {
   tab.pointer_down()
   tab.point_at(css(".side-view"), 150.0, -273.0)
   wait(1s)
-  expect answer(tab) == "No setting on this mount suits everyone" and tab.count(css(".ways")) == 0
+  expect headline(tab) == "No setting on this mount suits everyone" and tab.count(css(".ways")) == 0
   tab.pointer_up()
   expect way(tab, "light").starts_with("Change its distance from 150 cm to 120 cm")
 }
