@@ -4,8 +4,10 @@ import test_tabs { BrowserTab, css, open_blank_tab, open_tab }
 import ./choice { with_choice }
 import ./examples { Example }
 import ./fixtures { at, far_light, hall }
+import ./hall_map { moved_to }
 import ./page_helpers {
   answer, copy_link, enter, headline, open_earlier_plan, open_example, open_with, saved_plan, shown,
+  try_at,
 }
 import ./plan { Mount, Plan, Setting, Traveler, max_stops }
 import ./units { Unit, cm, degree }
@@ -17,12 +19,6 @@ const clear = "Clear our choice"
 const chosen = "You chose this one."
 const roomiest = "This one has the most room to spare."
 
-// The sliders count half units.
-fn try_at(tab: BrowserTab, centimeters: Int, degrees: Int) {
-  tab.type("Try a height", "{2 * centimeters}")
-  tab.type("Try a tilt", "{2 * degrees}")
-}
-
 fn hall_with_choice() -> BrowserTab {
   tab = open_tab("/")
   try_at(tab, 110, 20)
@@ -31,16 +27,16 @@ fn hall_with_choice() -> BrowserTab {
 }
 
 fn mount_it(centimeters: Int, degrees: Int, passing: Int, why: Str, of: Int = 45) -> List<Text> {
-  [
-    "Mount it {centimeters} cm high, tilted {degrees}°",
-    "Everyone listed can see and touch the whole screen without glare at {passing} of the "
-      + "mount's {of} settings. {why}",
-  ]
+  ["Mount it {centimeters} cm high, tilted {degrees}°", passes_at(passing, of, why)]
 }
 
-// The hall's map runs from -5° to 50° and from 85 to 135 cm, over 436 units each way.
-const star_at_105_20 = "translate(250.2 273.6)"
-const star_at_110_20 = "translate(250.2 230)"
+fn passes_at(passing: Int, of: Int, why: Str) -> Text {
+  "Everyone listed can see and touch the whole screen without glare at {passing} of the "
+    + "mount's {of} settings. {why}"
+}
+
+const star_at_105_20 = moved_to(105.0, 20.0)
+const star_at_110_20 = moved_to(110.0, 20.0)
 
 // Where the star is, and what the legend calls it.
 fn star(tab: BrowserTab) -> Text {
@@ -326,8 +322,7 @@ test "a choice can be made and cleared in the largest plan" {
 }
 
 fn expect_chosen_in_inches(tab: BrowserTab, inches: Str, passing: Int, of: Int) {
-  expect answer(tab)
-    == ["Mount it {inches} in high, tilted 20°", mount_it(0, 0, passing, chosen, of: of)[1]]
+  expect answer(tab) == ["Mount it {inches} in high, tilted 20°", passes_at(passing, of, chosen)]
 }
 
 test "in inches, the choice is the answer whenever its hole is listed" {
@@ -353,8 +348,7 @@ test "a choice that was made in inches comes back with the list that the field s
   tab = open_tab("/")
   tab.click("in")
   enter(tab, "Hole heights (in)", "39.125 to 47.125 by 2")
-  tab.type("Try a height", "86")
-  tab.type("Try a tilt", "40")
+  try_at(tab, 43, 20)
   tab.press_in("Try a height", "right")
   tab.click(use)
   before = answer(tab)

@@ -21,6 +21,18 @@ pub fn enter(tab: BrowserTab, field: Str, text: Str) {
   tab.press("enter")
 }
 
+// The height is in whichever unit the page is showing.
+pub fn try_height(tab: BrowserTab, height: F64) { slide(tab, "Try a height", height) }
+pub fn try_tilt(tab: BrowserTab, degrees: F64) { slide(tab, "Try a tilt", degrees) }
+
+pub fn try_at(tab: BrowserTab, height: Int, degrees: Int) {
+  try_height(tab, F64(height))
+  try_tilt(tab, F64(degrees))
+}
+
+// A slider counts half units.
+fn slide(tab: BrowserTab, slider: Str, amount: F64) { tab.type(slider, "{amount * 2.0}") }
+
 pub fn open_example(tab: BrowserTab, title: Str) {
   tab.click("Examples")
   tab.click(title)

@@ -2,21 +2,17 @@ import random
 import test_tabs { BrowserTab, css, open_blank_tab, open_tab, wait }
 import ./examples { Example }
 import ./fixtures { hall, simple }
-import ./page_helpers { enter, headline, open_example, open_with, saved_plan, shown }
+import ./hall_map { on_map }
+import ./page_helpers {
+  enter, headline, open_example, open_with, saved_plan, shown, try_at, try_height, try_tilt,
+}
 import ./plan { Plan }
 import ./units { cm, degree }
 
 with test_tabs
 
-// The hall's map runs from -5° to 50° and from 85 to 135 cm.
-fn on_map(centimeters: F64, degrees: F64) -> (F64, F64) {
-  x = 52.0 + (degrees + 5.0) / 55.0 * 436.0
-  y = 448.0 - (centimeters - 85.0) / 50.0 * 436.0
-  (x, y)
-}
-
 fn point_at(tab: BrowserTab, centimeters: F64, degrees: F64) {
-  (x, y) = on_map(centimeters, degrees)
+  Point { x, y } = on_map(centimeters, degrees)
   tab.point_at(css(".map"), x, y)
 }
 
@@ -42,7 +38,7 @@ test "a tap tries a setting, and a touch that turns into a scroll doesn't" {
   tab.add_touch_screen()
   tab.resize(1440, 1000)
   tab.visit("/")
-  (x, y) = on_map(120.0, 30.0)
+  Point { x, y } = on_map(120.0, 30.0)
   tab.finger_down(css(".map"), x, y)
   tab.cancel_touch()
   expect shown(tab) == "105 cm, 20° tilt"
@@ -64,7 +60,7 @@ test "the sliders move in half units" {
 test "a trial lasts through an edit, unless that takes it off the map" {
   tab = open_tab("/")
   enter(tab, "Hole heights (cm)", "105, 160")
-  tab.type("Try a height", "310")
+  try_height(tab, 155.0)
   enter(tab, "Width (cm)", "33")
   expect shown(tab) == "155 cm, 20° tilt"
   enter(tab, "Hole heights (cm)", "105")
@@ -73,11 +69,11 @@ test "a trial lasts through an edit, unless that takes it off the map" {
 
 test "picking the suggestion, or opening an example, ends a trial" {
   tab = open_tab("/")
-  tab.type("Try a tilt", "31")
-  tab.type("Try a tilt", "40")
+  try_tilt(tab, 15.5)
+  try_tilt(tab, 20.0)
   enter(tab, "Hole heights (cm)", "110")
   expect shown(tab) == "110 cm, 20° tilt"
-  tab.type("Try a tilt", "31")
+  try_tilt(tab, 15.5)
   open_example(tab, "Check-in hall")
   expect shown(tab) == "105 cm, 20° tilt"
 }
@@ -134,7 +130,7 @@ fn scroll_until_map_shows(tab: BrowserTab, window_height: Int) {
 }
 
 fn press(tab: BrowserTab, centimeters: Int, degrees: Int, is_tap: Bool = false) {
-  (x, y) = on_map(F64(centimeters), F64(degrees))
+  Point { x, y } = on_map(F64(centimeters), F64(degrees))
   if is_tap {
     tab.finger_down(css(".map"), x, y)
     tab.finger_up()
@@ -191,8 +187,7 @@ test "in any window, and even at the ends of its scroll, trying a dot doesn't mo
 
   // This leaves out everyone, so the page starts long, and the first dot shortens it.
   tab = open_with(hall, window: (width, height))
-  tab.type("Try a height", "180")
-  tab.type("Try a tilt", "0")
+  try_at(tab, 90, 0)
   tab.scroll_by(css("h1"), 0.0, scroll)
   top = map_top(tab)
   var dice = random.new(u64(width))
@@ -215,7 +210,7 @@ test "whatever a press enters first, it tries the dot that it began on" {
   tab = open_with(hall, window: (1440, 900))
   tab.type(field, typed)
   if hand == :shaky {
-    (x, y) = on_map(F64(centimeters), F64(degrees))
+    Point { x, y } = on_map(F64(centimeters), F64(degrees))
     map = tab.bounding_box(css(".map"))
     (left, top) = (map.x + x * map.width / 500.0, map.y + y * map.height / 500.0)
     tab.point_at(css("html"), left, top)

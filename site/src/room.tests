@@ -1,7 +1,7 @@
 // A screen has to fit between the floor and the light.
 import test_tabs { css }
 import ./fixtures { at, hall, near_light }
-import ./page_helpers { enter, headline, open_with }
+import ./page_helpers { enter, headline, open_with, try_tilt }
 import ./plan { Light, Mount, Plan, Screen, Setting, Shelf, Traveler }
 import ./suggestion { suggest }
 import ./survey { Survey }
@@ -23,7 +23,7 @@ test "a screen that's into the floor isn't suggested" with test_tabs {
   expect headline(tab) == "Mount it 30 cm high, tilted 38°"
   expect tab.has_text(css(".answer p"), " at 1 of the mount's 2 settings.")
   expect tab.count(css(".glass")) == 1 and tab.count(css(".glass.unmet")) == 0
-  tab.type("Try a tilt", "40")
+  try_tilt(tab, 20.0)
   expect tab.count(css(".glass.unmet")) == 1
   expect tab.texts(css(".badge")) == ["Leaves out Maya"]
   expect tab.texts(css(".troubles li")) == ["The screen is 2.9 cm below the floor."]

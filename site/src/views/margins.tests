@@ -1,6 +1,6 @@
 import test_tabs { css }
 import ../fixtures { at, fixed_at }
-import ../page_helpers { enter, headline, open_with }
+import ../page_helpers { enter, headline, open_with, try_tilt }
 
 with test_tabs
 
@@ -37,7 +37,7 @@ test "glare is given as an angle, or as none if the light is behind the screen" 
 
 test "a trial that the mount doesn't offer is marked, even if it passes" {
   tab = open_with(fixed_at(at(120, 0)))
-  tab.type("Try a tilt", "34")
+  try_tilt(tab, 17.0)
   expect tab.texts(css(".margins h2")) == ["Each traveler at 120 cm high, tilted 17°"]
   expect tab.texts(css(".badge")) == ["Not on this mount", "Suits everyone"]
   expect tab.count(css(".margin.unmet")) == 0

@@ -1,18 +1,14 @@
 import test_tabs { BrowserTab, css, open_tab }
 import ../examples { Example }
 import ../fixtures { encloses, likely_plan }
+import ../hall_map { on_map }
 import ../kiosk { Point }
-import ../page_helpers { enter, open_with }
+import ../page_helpers { enter, open_with, try_height, try_tilt }
 
 with test_tabs
 
-// The hall's map runs from -5° to 50° and from 85 to 135 cm, over 436 units each way.
 fn is_painted(tab: BrowserTab, selector: Str, centimeters: F64, degrees: F64) -> Bool {
-  point = Point {
-    x: 52.0 + (degrees + 5.0) / 55.0 * 436.0,
-    y: 448.0 - (centimeters - 85.0) / 50.0 * 436.0,
-  }
-
+  point = on_map(centimeters, degrees)
   path = tab.attribute(css(selector), "d") else panic("there's no such path")
   path.split('M').list().any(patch => encloses(patch.words().list().map(read_point), point))
 }
@@ -99,8 +95,8 @@ test "it doesn't say that nothing suits everyone, where the sliders find a setti
   tab = open_tab("/")
   enter(tab, "Shelf depth (cm)", "30")
   enter(tab, "Viewing limit (°)", "49")
-  tab.type("Try a height", "219")
-  tab.type("Try a tilt", "19")
+  try_height(tab, 109.5)
+  try_tilt(tab, 9.5)
   expect tab.texts(css(".badge")) == ["Not on this mount", "Suits everyone"]
   expect tab.texts(css(".edges p"))
     == ["The green area suits everyone, but the mount has no hole and tilt stop inside it."]

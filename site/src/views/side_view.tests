@@ -1,6 +1,6 @@
 import test_tabs { BrowserTab, css, open_blank_tab, open_tab }
 import ../fixtures { at, fixed_at, hall, near_light, sam }
-import ../page_helpers { open_with }
+import ../page_helpers { open_with, try_tilt }
 import ../plan { Light, Plan, Shelf, Traveler }
 import ../units { cm }
 
@@ -109,7 +109,7 @@ test "the case, the arms and the reflected light all meet the glass" {
   expect tab.count(css(".reflected[points^='-5,-128.7 '][points$=' 5,-111.3']")) == 1
 
   // Upright, it's the bottom edge that's farther from Tia's shoulder.
-  tab.type("Try a tilt", "0")
+  try_tilt(tab, 0.0)
   expect tab.count(css(".lineup .person-1 .arm[points$=' 0,-110']")) == 1
 }
 

@@ -2,7 +2,8 @@ import test_tabs { BrowserTab, css, open_tab, wait }
 import ../choice { with_choice }
 import ../examples { Example }
 import ../fixtures { at, far_light, hall, narrow_view, near_light, too_high }
-import ../page_helpers { enter, headline, open_example, open_with, saved_plan }
+import ../hall_map { moved_to }
+import ../page_helpers { enter, headline, open_example, open_with, saved_plan, try_tilt }
 import ../plan { Plan, Shelf }
 import ../units { cm }
 
@@ -96,7 +97,7 @@ test "Apply works by keyboard, ends a trial, and leaves the promised margin in t
   )
 
   tab = open_with(far_light)
-  tab.type("Try a tilt", "80")
+  try_tilt(tab, 40.0)
   wait(1s)
   tab.press_in(button, "enter")
   expect headline(tab) == "Mount it {promised}" and tab.is_focused(css(".answer"))
@@ -194,10 +195,8 @@ test "both kiosks are marked on the map, and trying one says who it leaves out" 
   tab = open_with(Example.bag_shelf.plan())
   wait(1s)
   expect tab.is_visible("Two of the four ways help.") and tab.is_visible("Kiosks A and B")
-
-  // The map runs from -5° to 50° and from 85 to 135 cm, over 436 units each way.
-  expect tab.texts(css(".kiosk-mark[transform='translate(91.6 360.8)']")) == ["A"]
-  expect tab.texts(css(".kiosk-mark[transform='translate(170.9 99.2)']")) == ["B"]
+  expect tab.texts(css(".kiosk-mark[transform='{moved_to(95.0, 0.0)}']")) == ["A"]
+  expect tab.texts(css(".kiosk-mark[transform='{moved_to(125.0, 10.0)}']")) == ["B"]
   tab.click("Try kiosk B")
   expect tab.texts(css(".measure")) == ["125 cm", "10° tilt"]
   expect tab.texts(css(".margins h2")) == ["Each traveler at 125 cm high, tilted 10°"]
