@@ -1,7 +1,10 @@
+// Earlier plans, from the page: which plans go there, their dates, and removing one.
 import json
-import test_tabs { BrowserTab, css, open_blank_tab, open_tab, wait }
-import ./fixtures { at, fixed_at }
-import ./page_helpers { enter, open_example, open_from, saved_plan }
+import test_tabs { BrowserTab, css, open_blank_tab, open_tab, role, wait }
+import ./fixtures { at, fixed_at, simple }
+import ./page_helpers {
+  Source, enter, open_earlier_plan, open_example, open_from, open_with, saved_plan,
+}
 import ./plan { Plan }
 import ./units { cm }
 
@@ -18,6 +21,55 @@ fn listed(tab: BrowserTab, part: Str) -> List<Text> {
   texts = tab.texts(css("[role=menuitem] {part}"))
   tab.press("escape")
   texts
+}
+
+// Picks each entry of the menu in turn.
+fn plans_on_offer(tab: BrowserTab) -> List<Plan> {
+  if not tab.is_visible(role(:button, "Earlier plans")) { return [] }
+  var offered = List<Plan>()
+  for title in listed(tab, "span") {
+    open_earlier_plan(tab, title)
+    offered.push(saved_plan(tab))
+  }
+
+  offered
+}
+
+test "however plans are opened, each one that was worked on can be had after a reload" {
+  set_time_limit(120s)
+  tab = open_with(simple)
+  var worked_on = List<Plan>()
+  for i, kind in [each(0..3), each(0..3)] {
+    enter(tab, "Light width (cm)", "{50 + i}")
+    worked_on.push(saved_plan(tab))
+    linked = fixed_at(at(140 + i, 0))
+    open_from(tab, [Source.example, :link(linked), :link_in_new_tab(linked)][kind])
+  }
+
+  // Bringing one back replaces a plan too, so a second look has to find that one.
+  enter(tab, "Light width (cm)", "77")
+  last = saved_plan(tab)
+  tab.reload()
+  expect plans_on_offer(tab) == worked_on.reversed()
+  tab.reload()
+  expect plans_on_offer(tab) == (worked_on + [last]).reversed()
+}
+
+test "an example that wasn't changed, or a plan that's opened over itself, isn't set aside" {
+  tab = open_tab("/")
+  open_from(tab, :link(simple))
+  open_from(tab, :link(simple))
+  expect saved_plan(tab) == simple and plans_on_offer(tab).is_empty()
+}
+
+test "the plan that a link replaced can be brought back once the link's tab is closed" {
+  own = open_with(simple)
+  enter(own, "Width (cm)", "31")
+  open_from(own, :link_in_new_tab(fixed_at(at(140, 0))))
+  expect own.value("Width (cm)") == "40"
+  expect own.is_visible("Earlier plans")
+  open_earlier_plan(own, "Plan 1: 31 × 20 cm, 2 travelers")
+  expect own.value("Width (cm)") == "31"
 }
 
 test "plans that read the same are told apart by when they were set aside" {

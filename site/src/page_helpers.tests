@@ -96,3 +96,6 @@ pub fn shown(tab: BrowserTab) -> Text {
     == ["Each traveler at {height} high, tilted {tilt.replace(" tilt", "")}"]
   "{height}, {tilt}"
 }
+
+// That setting, and what the badges below the sliders say of it.
+pub fn outcome(tab: BrowserTab) -> Text { "{shown(tab)}: {tab.texts(css(".badge")).join(", ")}" }

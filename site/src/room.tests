@@ -2,7 +2,7 @@
 import test_tabs { css }
 import ./fixtures { at, hall, near_light }
 import ./page_helpers { enter, headline, open_with, try_tilt }
-import ./plan { Light, Mount, Plan, Screen, Setting, Shelf, Traveler }
+import ./plan { Mount, Plan, Screen, Setting, Shelf, Traveler }
 import ./suggestion { suggest }
 import ./survey { Survey }
 import ./units { cm, degree }

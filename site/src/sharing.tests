@@ -1,6 +1,6 @@
 import test_tabs { css, open_tab }
 import ./fixtures { at, fixed_at, sam, simple, tia }
-import ./page_helpers { copy_link, enter, open_earlier_plan, open_from, open_with, saved_plan }
+import ./page_helpers { copy_link, enter, open_from, open_with, saved_plan }
 import ./plan { Plan, Traveler }
 
 with test_tabs
@@ -32,14 +32,4 @@ test "a link with a shared or blank name still says just who is left out" {
   open_from(tab, :link(Plan { ..fixed_at(at(140, 0)), travelers }))
   expect tab.texts(css(".answer strong")) == ["It leaves out Sam 2 and Traveler."]
   expect saved_plan(tab).travelers.map(it => it.name) == ["Sam", "Sam 2", "Traveler"]
-}
-
-test "the plan that a link replaced can be brought back once the link's tab is closed" {
-  own = open_with(simple)
-  enter(own, "Width (cm)", "31")
-  open_from(own, :link_in_new_tab(fixed_at(at(140, 0))))
-  expect own.value("Width (cm)") == "40"
-  expect own.is_visible("Earlier plans")
-  open_earlier_plan(own, "Plan 1: 31 × 20 cm, 2 travelers")
-  expect own.value("Width (cm)") == "31"
 }

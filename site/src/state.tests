@@ -1,51 +1,9 @@
-import test_tabs { BrowserTab, css, open_tab, role }
-import ./fixtures { at, fixed_at, sam, simple, tia }
-import ./page_helpers { Source, enter, open_earlier_plan, open_from, open_with, saved_plan }
+import test_tabs { css, open_tab }
+import ./fixtures { at, fixed_at, sam, tia }
+import ./page_helpers { enter, open_example, open_with, shown, try_height, try_tilt }
 import ./plan { Traveler }
 
 with test_tabs
-
-// Picks each entry of the menu in turn.
-fn plans_on_offer(tab: BrowserTab) -> List<Plan> {
-  if not tab.is_visible(role(:button, "Earlier plans")) { return [] }
-  tab.click("Earlier plans")
-  titles = tab.texts(css("[role=menuitem] span"))
-  tab.press("escape")
-  var plans = List<Plan>()
-  for title in titles {
-    open_earlier_plan(tab, title)
-    plans.push(saved_plan(tab))
-  }
-
-  plans
-}
-
-test "however plans are opened, each one that was worked on can be had after a reload" {
-  set_time_limit(120s)
-  tab = open_with(simple)
-  var worked_on = List<Plan>()
-  for i, kind in [each(0..3), each(0..3)] {
-    enter(tab, "Light width (cm)", "{50 + i}")
-    worked_on.push(saved_plan(tab))
-    linked = fixed_at(at(140 + i, 0))
-    open_from(tab, [Source.example, :link(linked), :link_in_new_tab(linked)][kind])
-  }
-
-  // Bringing one back replaces a plan too, so a second look has to find that one.
-  enter(tab, "Light width (cm)", "77")
-  last = saved_plan(tab)
-  tab.reload()
-  expect plans_on_offer(tab) == worked_on.reversed()
-  tab.reload()
-  expect plans_on_offer(tab) == (worked_on + [last]).reversed()
-}
-
-test "an example that wasn't changed, or a plan that's opened over itself, isn't set aside" {
-  tab = open_tab("/")
-  open_from(tab, :link(simple))
-  open_from(tab, :link(simple))
-  expect saved_plan(tab) == simple and plans_on_offer(tab).is_empty()
-}
 
 test "a saved plan's shared names are told apart" {
   tab = open_with(Plan {
@@ -54,4 +12,25 @@ test "a saved plan's shared names are told apart" {
   })
 
   expect tab.texts(css(".answer strong")) == ["It leaves out Sam 2."]
+}
+
+test "a trial lasts through an edit, unless that takes it off the map" {
+  tab = open_tab("/")
+  enter(tab, "Hole heights (cm)", "105, 160")
+  try_height(tab, 155.0)
+  enter(tab, "Width (cm)", "33")
+  expect shown(tab) == "155 cm, 20° tilt"
+  enter(tab, "Hole heights (cm)", "105")
+  expect shown(tab) == "105 cm, 20° tilt"
+}
+
+test "picking the suggestion, or opening an example, ends a trial" {
+  tab = open_tab("/")
+  try_tilt(tab, 15.5)
+  try_tilt(tab, 20.0)
+  enter(tab, "Hole heights (cm)", "110")
+  expect shown(tab) == "110 cm, 20° tilt"
+  try_tilt(tab, 15.5)
+  open_example(tab, "Check-in hall")
+  expect shown(tab) == "105 cm, 20° tilt"
 }
