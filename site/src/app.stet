@@ -1,6 +1,7 @@
 import widgets/dialog
 import widgets/toasts
 import widgets/tooltips
+import ./sharing
 import ./state
 import ./views/answer { Answer }
 import ./views/inputs { Inputs }
@@ -10,6 +11,8 @@ import ./views/side_view { SideView }
 import ./views/tab_notices { TabNotices }
 import ./views/toolbar { Toolbar }
 import ./views/ways_panel { WaysPanel }
+
+with sharing.Copier = sharing.BrowserCopier {}
 
 // An earlier plan is only removed after asking.
 claim before state.forget(_) { dialog.confirm returned true }

@@ -1,6 +1,6 @@
 import test_tabs { css, open_blank_tab, open_tab }
-import ./fixtures { at, fixed_at, sam, simple, tia }
-import ./page_helpers { enter, headline, open_example, open_with, saved_plan }
+import ./fixtures { at, fixed_at, hall, sam, simple, tia }
+import ./page_helpers { enter, headline, link_to, open_example, open_with, saved_plan }
 import ./plan { Light, Mount, Plan, Screen, Shelf, Traveler }
 import ./units { cm }
 
@@ -72,6 +72,27 @@ test "the twelfth traveler counts in every part of the page" {
   expect tab.texts(css(".left-out")) == ["Sam is left out", "Sam is left out"]
   expect tab.count(css(".lineup .figure")) == 12 and tab.count(css(".side-view .eye")) == 12
   expect tab.count(css(".side-view .shelf.unmet")) == 1 and tab.count(css(".dot.passes")) == 0
+}
+
+test "six travelers have six colors, and a seventh has the first's, wherever they're shown" {
+  set_time_limit(120s)
+  long = "ABCDEFGHIJKLMNOPQRSTUVWXYZ"
+  added: List<Text> = ["Ada", "Bo", "Cy", long]
+  travelers = hall.travelers + added.map(name => Traveler { ..hall.travelers[1], name })
+  tab = open_tab(link_to(Plan { ..hall, travelers }))
+  expect headline(tab) == "Mount it 105 cm high, tilted 20°"
+  tab.click("Travelers")
+  colors: List<List<Text>> = [["Maya", long], ["Lin"], ["Jonas"], ["Ada"], ["Bo"], ["Cy"]]
+  for color, names in colors {
+    expect tab.texts(css(".lineup .person-{color}")) == names
+    expect tab.texts(css(".margins .person-{color}")) == names
+    expect tab.count(css(".traveler.person-{color}")) == names.size
+    expect names.all(it => tab.count(css(".traveler.person-{color}[aria-label='{it}']")) == 1)
+
+    // The large picture lists them from the tallest down, and shortens a long name.
+    expect tab.texts(css(".side-view .person-{color} .name"))
+      == names.reversed().map(it => it.replace(long, "ABCDEFGHIJKLMNOPQRSTUVWX…"))
+  }
 }
 
 test "the largest plan is drawn, and fits a phone" {

@@ -134,6 +134,22 @@ test "tabs follow each other's edits with no notice" {
   for tab in [first, second] { expect said(tab) == ["Mount it 115 cm high, tilted 10°"] }
 }
 
+test "a notice outlasts another tab's change of units, and a bad earlier plan changes no answer" {
+  set_time_limit(120s)
+  in_inches = "Mount it 47.24 in high, tilted 10°"
+  first = open_tab(link_to(plan_a))
+  second = open_tab(link_to(plan_b))
+  second.click("in")
+  expect said(first) == [swapped, in_inches] and second.is_visible("Earlier plans")
+
+  // A viewing limit of 90° is past its field's limit.
+  earlier = second.stored(:local, "earlier_plans") else panic("a plan was set aside")
+  second.store(:local, "earlier_plans", earlier.replace(`"view_limit":5000`, `"view_limit":9000`))
+  second.reload()
+  expect not second.is_visible("Earlier plans") and gives_choice(second, in_inches)
+  expect second.texts(css(".alert, [role=alert]")).all(it => it.is_empty())
+}
+
 // The plan that a tab's user takes to be theirs, and whether they're owed a notice.
 data Belief { mine: Plan, is_owed: Bool = false }
 

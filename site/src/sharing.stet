@@ -6,11 +6,24 @@ import widgets/toasts
 import ./roster { read_plan }
 import ./state
 
+// A test can't make the browser's clipboard refuse, so it takes this port's place instead.
+pub port Copier {
+  put(link: Str) within forever -> copied | refused
+}
+
+pub data BrowserCopier {}
+
+pub BrowserCopier is Copier {
+  fn put(self, link: Str) -> Copier.put {
+    if await Clipboard.write(link) { :copied } else { :refused }
+  }
+}
+
 pub action copy_link() {
   skip if running
 
   link: Href = "#plan={json.encode(state.plan)}"
-  if await Clipboard.write("{window.location.href.cut('#').0}{link}") {
+  if await Copier.put("{window.location.href.cut('#').0}{link}") is :copied {
     toasts.show("Copied a link to this plan.", kind: :success)
   } else {
     toasts.show("This browser wouldn't copy the link.", kind: :error)

@@ -18,6 +18,27 @@ test "a link opens the same plan in another browser, just once" {
   expect receiver.value("Width (cm)") == "31"
 }
 
+test "the page says that a link was copied, and that one was opened" {
+  sender = open_tab("/")
+  link = copy_link(sender)
+  expect sender.is_visible("Copied a link to this plan.")
+  expect open_tab(link, browser: "another")
+    .is_visible("Opened the link's plan. If it replaced one of yours, that's under Earlier plans.")
+}
+
+type RefusingCopier {}
+
+RefusingCopier is Copier {
+  fn put(self, _link: Str) -> Copier.put { :refused }
+}
+
+test "it says so if the browser refuses to copy" with Copier = RefusingCopier {} {
+  tab = open_tab("/")
+  tab.click("Copy link")
+  expect tab.is_visible("This browser wouldn't copy the link.")
+  expect not tab.is_visible("Copied a link to this plan.")
+}
+
 test "a link that's cut short or out of range changes nothing" {
   whole = json.encode(simple)
   tab = open_with(simple)

@@ -1,6 +1,6 @@
 import test_tabs { css, open_tab }
 import ../fixtures { at, fixed_at, simple }
-import ../page_helpers { enter, headline, open_with, saved_plan }
+import ../page_helpers { answer, enter, headline, open_with, saved_plan }
 import ../plan { Light, Mount, Plan, Screen, Shelf }
 
 with test_tabs
@@ -38,6 +38,17 @@ test "a bad entry stays with its advice, and changes nothing" {
   enter(tab, "Width (cm)", "40")
   enter(tab, "Tilt stops (°)", "")
   expect tab.texts(css(".entry small")) == ["List at least one. Still using 0, 20, 40°."]
+}
+
+test "a field takes its limit, and not a tenth of a millimeter more" {
+  closest = "The closest is 105 cm high, tilted 10°. It leaves out Jonas."
+  tab = open_tab("/")
+  enter(tab, "Light width (cm)", "500")
+  expect answer(tab)[1] == closest and tab.count(css(".entry small")) == 0
+  enter(tab, "Light width (cm)", "500.01")
+  expect tab.texts(css(".entry small"))
+    == ["Enter a number from 1.0 cm to 500.0 cm. Still using 500 cm."]
+  expect answer(tab)[1] == closest
 }
 
 test "changing units finishes an entry in the old unit, and drops a refused one" {
@@ -90,4 +101,19 @@ test "a list with spaces may have decimal points, and a comma at its end" {
   enter(tab, "Tilt stops (°)", each("0, 12.5, 25", "0 12.5 25", "0, 12.5, 25,"))
   expect headline(tab) == "Mount it 115 cm high, tilted 12.5°"
   expect tab.has_text(css(".answer p"), " at 3 of the mount's 27 settings.")
+}
+
+test "two stops with just a comma between them are refused, unlike three, or two with symbols" {
+  tab = open_tab("/")
+  enter(tab, "Tilt stops (°)", "-10,-5")
+  expect tab.texts(css(".entry small")) == [
+    "Write numbers such as 10, 12.5, 20 or a run such as 10 to 40 by 5. "
+      + "Still using 0, 10, 20, 30, 40°.",
+  ]
+
+  enter(tab, "Tilt stops (°)", "-10,-5,-2")
+  expect answer(tab)[1] == "The closest is 130 cm high, tilted -2°. It leaves out Maya and Jonas."
+  enter(tab, "Tilt stops (°)", "0°,10°")
+  expect headline(tab) == "Mount it 120 cm high, tilted 10°"
+  expect tab.has_text(css(".answer p"), " at 1 of the mount's 18 settings.")
 }

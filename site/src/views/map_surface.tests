@@ -38,6 +38,16 @@ test "a tap tries a setting, and a touch that turns into a scroll doesn't" {
   expect shown(tab) == "120 cm, 30° tilt"
 }
 
+test "the right mouse button tries nothing" {
+  tab = open_with(hall, window: (1440, 1000))
+  Point { x, y } = on_map(120.0, 30.0)
+  dot = css(".dot[cx='{x.round_to(1)}'][cy='{y.round_to(1)}']")
+  tab.right_click(dot)
+  expect shown(tab) == "105 cm, 20° tilt" and not tab.is_visible("Back to the ★")
+  tab.click(dot)
+  expect shown(tab) == "120 cm, 30° tilt"
+}
+
 test "a click straight after typing enters the figure, and tries the dot that it began on" {
   set_time_limit(120s)
   (plan, depth, verdict) =

@@ -3,7 +3,7 @@ import ../examples { Example }
 import ../fixtures { encloses, likely_plan }
 import ../hall_map { on_map }
 import ../kiosk { Point }
-import ../page_helpers { enter, open_with, try_height, try_tilt }
+import ../page_helpers { enter, headline, open_with, try_height, try_tilt }
 
 with test_tabs
 
@@ -77,6 +77,18 @@ test "each edge is explained, and follows the plan" {
   expect tab.texts(css(".edge-number.need-glare")) == ["2"] and tab.count(css(".edges p")) == 0
   enter(tab, "Shelf height (cm)", "95")
   expect tab.texts(css(".edges li"))[2] == "Past the bottom edge: The shelf is in Maya's way."
+}
+
+test "it says when the green area runs off the map" {
+  runs_off = "Where it has no edge, the green area runs off the map."
+  tab = open_tab("/")
+  expect not tab.is_visible(runs_off)
+  enter(tab, "Viewing limit (°)", "70")
+  expect tab.is_visible(runs_off)
+  expect tab.texts(css(".edges li strong"))
+    == ["Past the top edge:", "Past the upper right edge:", "Past the bottom edge:"]
+  expect headline(tab) == "Mount it 115 cm high, tilted 0°"
+  expect tab.has_text(css(".answer p"), " at 9 of the mount's 45 settings.")
 }
 
 test "it tells a mount that misses the shading from a kiosk that can't work" {

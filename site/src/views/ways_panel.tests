@@ -3,7 +3,7 @@ import ../choice { with_choice }
 import ../examples { Example }
 import ../fixtures { at, far_light, hall, narrow_view, near_light, too_high }
 import ../hall_map { moved_to }
-import ../page_helpers { enter, headline, open_example, open_with, saved_plan, try_tilt }
+import ../page_helpers { answer, enter, headline, open_example, open_with, saved_plan, try_tilt }
 import ../plan { Plan, Shelf }
 import ../units { cm }
 
@@ -219,6 +219,34 @@ test "it says when there's no pair, and when none of the four ways helps" {
   expect tab.texts(css(".answer strong")) == ["It leaves out Maya, Lin and Jonas."]
   expect way(tab, "pair") == no_pair and tab.is_visible("None of the four ways helps.")
   expect tab.count(css(".ways button, .kiosk-mark")) == 0
+}
+
+test "it says when three of the ways help, or all four, and waits for a dragged light" {
+  set_time_limit(120s)
+  tab = open_tab("/")
+  enter(tab, "Distance (cm)", "150")
+  expect answer(tab)[1] == "The closest is 115 cm high, tilted 10°. It leaves out Jonas."
+  for (name, change, setting) in [
+    ("shelf", "depth from 22 cm to 19 cm", "100 cm high, tilted 20°"),
+    ("touch_area", "height from 27 cm to 26 cm", "115 cm high, tilted 10°"),
+    ("light", "distance from 150 cm to 120 cm", "105 cm high, tilted 20°"),
+  ] {
+    expect way(tab, name).starts_with("Change its {change}, and mount the screen {setting}.")
+  }
+
+  expect way(tab, "pair")
+    == "A: 105 cm high, tilted 0°, for Maya. B: 120 cm high, tilted 20°, for Lin and Jonas."
+  expect tab.is_visible("Each of the four ways helps.")
+  tab.point_at(css(".side-view"), 150.0, -273.0)
+  tab.pointer_down()
+  tab.point_at(css(".side-view"), 160.0, -273.0)
+  expect tab.texts(css(".ways header p")) == ["Let go of the light to see them."]
+  tab.pointer_up()
+
+  open_example(tab, "Check-in hall")
+  enter(tab, "Shelf depth (cm)", "31")
+  wait(1s)
+  expect tab.is_visible("Three of the four ways help.")
 }
 
 test "on a phone the ways fit, and trying a kiosk brings the side view into sight" {
