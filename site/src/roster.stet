@@ -59,13 +59,16 @@ pub fn rename_traveler(edit plan: Plan, index: Int, typed: Str) {
   plan.travelers[index].name = unused_name(unicode.trim(typed), others)
 }
 
-// Reads a link's plan or a saved one. Either can be written by hand, so its names may be blank or
-// shared.
+// Reads a link's plan.
 pub fn read_plan(text: Str) -> Plan? {
   claim if result is some(read) { have_distinct_names(read.travelers) }
 
-  written = try json.try_decode<Plan>(text)
-  Plan { ..written, travelers: named_apart(written.travelers) }
+  with_names_apart(try json.try_decode<Plan>(text))
+}
+
+// A link or a saved plan can be written by hand, so its names may be blank or shared.
+pub fn with_names_apart(plan: Plan) -> Plan {
+  Plan { ..plan, travelers: named_apart(plan.travelers) }
 }
 
 fn named_apart(travelers: [Traveler]) -> List<Traveler> {

@@ -1,5 +1,4 @@
 // What the page knows, and the ways to change it.
-import format { Flat }
 import page
 import storage
 import worker
@@ -21,12 +20,12 @@ var history = undo.History<Opened>.new()
 // Every tab shows this one.
 live shared = storage.slot(
   "plan",
-  Opened { plan: Flat(Example.check_in_hall.plan()) },
+  Opened(Example.check_in_hall.plan()),
   from_text: read_opened,
   on.outside_change: hear_other_tab(),
 )
 
-live saved_plan = @shared.value.plan.value
+live saved_plan = @shared.value.plan()
 
 // The plan that this tab had. It follows the shared one, until another tab opens one in its place.
 live own = storage.slot<Opened?>("own_plan", none, area: :session, shows_notice: false)
@@ -113,7 +112,7 @@ fn follow_shared_plan() {
 pub fn accept_shared_plan() { @own.set(@shared.value) }
 
 pub fn bring_own_plan_back() {
-  if copy @own.value is some(own) { open(own.plan.value) }
+  if copy @own.value is some(own) { open(own.plan()) }
 }
 
 pub fn apply_remedy(part: Part) {
@@ -134,7 +133,7 @@ pub fn open(opened: Plan) {
   is_different = opened != @saved_plan
   if is_different { set_aside(copy @saved_plan) }
   opening_id = if is_different { page.uuid() } else { copy @shared.value.opening_id }
-  take_step(Opened { plan: Flat(opened), opening_id })
+  take_step(Opened(opened, opening_id))
   accept_shared_plan()
   dismiss_link_warning()
   end_trial()
@@ -163,7 +162,7 @@ pub fn drop_light() {
   if @held_light.take() is some(distance) { change(it => it.light.distance = distance) }
 }
 
-fn save(changed: Plan) { take_step(Opened { ..@shared.value, plan: Flat(changed) }) }
+fn save(changed: Plan) { take_step(Opened(changed, @shared.value.opening_id)) }
 
 fn take_step(next: Opened) {
   if next != @shared.value { @history.record(@shared.value) }
