@@ -1,19 +1,17 @@
 // What the page knows, and the ways to change it.
 import page
 import storage
-import worker
 import extra/undo
-import ./choice { answer_for, can_choose, with_choice, working_choice }
+import ./choice { answer_for, with_choice, working_choice }
 import ./earlier { Earlier, add_earlier, remove_earlier }
 import ./examples { Example }
-import ./kiosk { Kiosk }
 import ./opening { Opened, read_opened }
-import ./plan { Light, LightDistance, Plan, Setting }
-import ./remedy { Part, with_figure }
+import ./plan { Light, Plan }
+import ./state/light_drag
+import ./state/trial
 import ./survey { Survey }
 import ./units { Unit }
 import ./verdict { passes }
-import ./ways { Ways, find_ways }
 
 var history = undo.History<Opened>.new()
 
@@ -39,12 +37,7 @@ live uses_inches = storage.slot("uses_inches", false)
 // It's this tab's alone, and outlasts a reload, since nobody may have looked at the tab yet.
 live link_warning = storage.slot("is_link_damaged", false, area: :session, shows_notice: false)
 
-var trial: Setting? = none
-
-// Where the light is being dragged to. It's saved, as one step, when it's let go.
-var held_light: LightDistance? = none
-
-pub live plan: Plan = match @held_light {
+pub live plan: Plan = match light_drag.distance {
   some(distance) => Plan { ..@saved_plan, light: Light { ..@saved_plan.light, distance } }
   none => @saved_plan
 }
@@ -57,45 +50,8 @@ pub live unit = if @uses_inches.value { Unit.inches } else { Unit.centimeters }
 pub live answer = answer_for(@plan)
 pub live survey = Survey(@plan, @answer)
 
-// The setting in the side view. A trial lapses if a change to the mount leaves it off the map.
-pub live shown = if @trial is some(trial) and @survey.bounds.has(trial) { trial } else { @answer }
-
-pub live kiosk = Kiosk(@plan, @shown)
-
 pub live has_passing_setting = passes(@plan, @answer)
 pub live is_answer_chosen = working_choice(@plan) is not none
-pub live can_choose_shown = can_choose(@plan, @shown)
-
-// The ways are above the side view, which would jump if their room came or went during a drag.
-var had_room_before_drag = false
-
-pub live has_room_for_ways = if @is_light_held {
-  @had_room_before_drag
-} else {
-  not @has_passing_setting
-}
-
-pub live is_light_held = @held_light is not none
-
-var last_found: Ways? = none
-
-// It's none while they're being looked for, so that old ones can't be shown or applied.
-pub live ways: Ways? = match @last_found {
-  some(found) if found.plan == @plan and found.unit == @unit and not @is_light_held => found
-  else => none
-}
-
-// A large plan takes seconds, so this is done on another core if the page can start a worker.
-task look_for_ways {
-  run while not @has_passing_setting and not @is_light_held and @ways is none
-  restart on @plan, @unit
-
-  // A worker that's stopped can stay busy for a while, so quick edits mustn't each start one.
-  await sleep(200ms)
-  (asked, asked_unit) = (copy @plan, @unit)
-  found = await worker.run(() => find_ways(asked, asked_unit))
-  @last_found = found else find_ways(asked, asked_unit)
-}
 
 task start_following { follow_shared_plan() }
 
@@ -115,12 +71,6 @@ pub fn bring_own_plan_back() {
   if copy @own.value is some(own) { open(own.plan()) }
 }
 
-pub fn apply_remedy(part: Part) {
-  remedy = @ways?.remedies.get(part) else return
-  save(with_figure(@plan, part, remedy.figure))
-  end_trial()
-}
-
 pub fn set_unit(chosen: Unit) { @uses_inches.set(chosen == :inches) }
 
 pub fn change(make_change: fn(edit Plan)) {
@@ -136,7 +86,7 @@ pub fn open(opened: Plan) {
   take_step(Opened(opened, opening_id))
   accept_shared_plan()
   dismiss_link_warning()
-  end_trial()
+  trial.end()
 }
 
 pub fn warn_of_damaged_link() { @link_warning.set(true) }
@@ -150,17 +100,6 @@ fn set_aside(earlier: Plan) {
 }
 
 pub fn forget(earlier: Plan) { @replaced.change(all => remove_earlier(edit all, earlier)) }
-
-pub fn drag_light(distance: LightDistance) {
-  @had_room_before_drag = @has_room_for_ways
-  @held_light = distance
-}
-
-pub fn put_light_back() { @held_light = none }
-
-pub fn drop_light() {
-  if @held_light.take() is some(distance) { change(it => it.light.distance = distance) }
-}
 
 fn save(changed: Plan) { take_step(Opened(changed, @shared.value.opening_id)) }
 
@@ -187,18 +126,6 @@ pub fn undo_change() {
 pub fn redo_change() {
   var restored = copy @shared.value
   if @history.redo(edit restored) { share(restored) }
-}
-
-// Picking the answer goes back to following it.
-pub fn try_setting(setting: Setting) {
-  @trial = if setting == @answer { none } else { setting }
-}
-
-pub fn end_trial() { @trial = none }
-
-pub fn choose_shown() {
-  save(with_choice(@saved_plan, @shown))
-  end_trial()
 }
 
 pub fn clear_choice() { save(with_choice(@saved_plan, none)) }

@@ -1,6 +1,6 @@
-import test_tabs { css, open_tab }
+import test_tabs { css }
 import ./fixtures { at, fixed_at, sam, tia }
-import ./page_helpers { enter, open_example, open_with, shown, try_height, try_tilt }
+import ./page_helpers { open_with }
 import ./plan { Traveler }
 
 with test_tabs
@@ -12,25 +12,4 @@ test "a saved plan's shared names are told apart" {
   })
 
   expect tab.texts(css(".answer strong")) == ["It leaves out Sam 2."]
-}
-
-test "a trial lasts through an edit, unless that takes it off the map" {
-  tab = open_tab("/")
-  enter(tab, "Hole heights (cm)", "105, 160")
-  try_height(tab, 155.0)
-  enter(tab, "Width (cm)", "33")
-  expect shown(tab) == "155 cm, 20° tilt"
-  enter(tab, "Hole heights (cm)", "105")
-  expect shown(tab) == "105 cm, 20° tilt"
-}
-
-test "picking the suggestion, or opening an example, ends a trial" {
-  tab = open_tab("/")
-  try_tilt(tab, 15.5)
-  try_tilt(tab, 20.0)
-  enter(tab, "Hole heights (cm)", "110")
-  expect shown(tab) == "110 cm, 20° tilt"
-  try_tilt(tab, 15.5)
-  open_example(tab, "Check-in hall")
-  expect shown(tab) == "105 cm, 20° tilt"
 }

@@ -7,6 +7,7 @@ import ../kiosk { Point }
 import ../picking { pick_setting }
 import ../plan { Mount, Setting }
 import ../state
+import ../state/trial
 import ../survey { Bounds }
 
 // A mouse that moves fewer pixels than this is still clicking.
@@ -64,7 +65,7 @@ pub view MapSurface(children: view()) {
 
   fn try_here(setting: Setting) {
     holding.hold_still("#map")
-    state.try_setting(setting)
+    trial.try_setting(setting)
     @last_tried = setting
   }
 
@@ -83,7 +84,7 @@ pub view MapSurface(children: view()) {
     on.pointermove={follow(event)}
     on.pointerup={if @press.take() is some(held) { try_here(held.setting) }}
     on.pointercancel={@press = none}
-    on.focus={if @last_tried is some(setting) { state.try_setting(setting) }}
+    on.focus={if @last_tried is some(setting) { trial.try_setting(setting) }}
     on.blur={@last_tried = none}
   >
     children()

@@ -4,6 +4,7 @@ import icons { Icon }
 import extra/data_table
 import ../findings { Finding, examine }
 import ../state
+import ../state/trial
 import ../verdict { Need }
 import ../wording { describe_finding, describe_setting }
 
@@ -19,7 +20,7 @@ pub view Margins() {
   live table = data_table.table(@people, person => "{person.index}", @columns)
 
   <section class="panel margins">
-    <h2>"Each traveler at {describe_setting(state.shown, state.unit)}"</h2>
+    <h2>"Each traveler at {describe_setting(trial.shown, state.unit)}"</h2>
     <data_table.Table table={@table} label="How each traveler fares">
       view cell(person, field) { <Cell person={person} need={Need.from_name(field)}/> }
     </data_table.Table>
@@ -30,7 +31,7 @@ view Cell(person: Person, need: Need?) {
   traveler = state.plan.travelers.get(person.index) else return
 
   match need {
-    some(known) => <Margin finding={examine(state.kiosk, traveler, known)}/>
+    some(known) => <Margin finding={examine(trial.kiosk, traveler, known)}/>
     none => {
       <strong class="person-{person.index % 6}">{person.name}</strong>
       if traveler.is_seated_at_standing_height() {

@@ -6,6 +6,8 @@ import ../chart {
 import ../kiosk { Point }
 import ../plan { Setting }
 import ../state
+import ../state/trial
+import ../state/ways_search
 import ../survey { Bounds, Survey }
 import ../units { Unit }
 import ../verdict { Need, passes }
@@ -22,10 +24,10 @@ pub view SettingsMap() {
   <section class="panel">
     <header>
       <h2>"Height against tilt"</h2>
-      if state.shown == state.answer {
+      if trial.shown == state.answer {
         <small class="muted screen-only">"Click to try a setting"</small>
       } else {
-        <button class="small screen-only" on.click={state.end_trial()}>"Back to the ★"</button>
+        <button class="small screen-only" on.click={trial.end()}>"Back to the ★"</button>
       }
     </header>
     <MapSurface>
@@ -37,7 +39,7 @@ pub view SettingsMap() {
       <Star at={chart_point(state.survey.bounds, state.answer)}/>
       <EdgeNumbers survey={state.survey}/>
       <PairMarks bounds={state.survey.bounds}/>
-      <Cursor at={chart_point(state.survey.bounds, state.shown)}/>
+      <Cursor at={chart_point(state.survey.bounds, trial.shown)}/>
     </MapSurface>
     <Legend survey={state.survey} has_specks={@spacing < ring_spacing}/>
     <EdgeList/>
@@ -154,7 +156,7 @@ view Star(at: Point) {
 
 // One letter goes below its setting and the other above, so both show however close they are.
 view PairMarks(bounds: Bounds) {
-  pair = state.ways?.pair else return
+  pair = ways_search.ways?.pair else return
 
   for i, (letter, setting) in pair.lettered() key letter {
     at = chart_point(bounds, setting)
@@ -183,7 +185,7 @@ view Legend(survey: Survey, has_specks: Bool) {
     }
     <li><i class="key-dot" class.speck={has_specks}></i>"On the mount"</li>
     <li>"★ {name_of_star(state.has_passing_setting, state.is_answer_chosen)}"</li>
-    if state.ways?.pair is not none { <li><i class="key-kiosk"></i>"Kiosks A and B"</li> }
+    if ways_search.ways?.pair is not none { <li><i class="key-kiosk"></i>"Kiosks A and B"</li> }
   </ul>
   <ul class="legend">
     <li>"Fails on:"</li>

@@ -4,12 +4,14 @@ import ../kiosk { Kiosk, nearest }
 import ../plan { Light, Traveler, light_distance_limits }
 import ../scene { incoming_light, reflected_light }
 import ../state
+import ../state/light_drag
+import ../state/trial
 import ../units { Unit, cm }
 import ../verdict { meets, suits }
 import ../wording { describe_setting }
 import ./figure { Figure }
 import ./people { Lines, People }
-import ./trial { Trial }
+import ./trial_controls { TrialControls }
 
 pub view SideView() {
   var is_close_up = false
@@ -43,8 +45,8 @@ pub view SideView() {
       <li><i class="key-light"></i>"Reflected light"</li>
       <li><i class="key-unmet"></i>"Fails"</li>
     </ul>
-    <Trial/>
-    if @only.is_empty() and state.plan.travelers.size > 1 { <Lineup kiosk={state.kiosk}/> }
+    <TrialControls/>
+    if @only.is_empty() and state.plan.travelers.size > 1 { <Lineup kiosk={trial.kiosk}/> }
   </section>
 }
 
@@ -53,13 +55,13 @@ data Drag { frame: Frame, start_x: F64, start_distance: Int }
 
 view Drawing(is_close_up: Bool, only: Str) {
   var drag: Drag? = none
-  live frame = @drag?.frame else Frame.around(state.plan, state.shown, not is_close_up)
+  live frame = @drag?.frame else Frame.around(state.plan, trial.shown, not is_close_up)
 
   fn follow(event: PointerEvent) {
     held = @drag else return
     moved = (event.client_x - held.start_x) / event.width * held.frame.size
     distance = held.start_distance + nearest(moved) * cm
-    state.drag_light(distance.clamp(light_distance_limits.low, light_distance_limits.high))
+    light_drag.move_to(distance.clamp(light_distance_limits.low, light_distance_limits.high))
   }
 
   <svg
@@ -68,26 +70,26 @@ view Drawing(is_close_up: Bool, only: Str) {
     viewBox="{@frame.left} {@frame.top()} {@frame.size} {@frame.size}"
     font-size={@frame.pixel() * 14.0}
     role="img"
-    aria-label="The kiosk from the side, {describe_setting(state.shown, state.unit)}"
+    aria-label="The kiosk from the side, {describe_setting(trial.shown, state.unit)}"
     on.pointermove={follow(event)}
     on.pointerup={
       @drag = none
-      state.drop_light()
+      light_drag.let_go()
     }
     on.pointercancel={
       @drag = none
-      state.put_light_back()
+      light_drag.put_back()
     }
   >
-    <Room frame={@frame} kiosk={state.kiosk} light={state.plan.light}/>
-    <Stand kiosk={state.kiosk} travelers={state.plan.travelers}>
+    <Room frame={@frame} kiosk={trial.kiosk} light={state.plan.light}/>
+    <Stand kiosk={trial.kiosk} travelers={state.plan.travelers}>
       for i, hole in state.plan.mount.holes key i {
         <circle class="hole" cx="0" cy={-in_cm(hole)} r="1.1"/>
       }
     </Stand>
     <Measures/>
-    <People kiosk={state.kiosk} only={only} frame={@frame}/>
-    <Glass kiosk={state.kiosk}/>
+    <People kiosk={trial.kiosk} only={only} frame={@frame}/>
+    <Glass kiosk={trial.kiosk}/>
     <Lamp
       frame={@frame}
       light={state.plan.light}
@@ -102,7 +104,7 @@ view Drawing(is_close_up: Bool, only: Str) {
 
 // Each traveler at a kiosk of their own, so that no arm is mistaken for another's.
 view Lineup(kiosk: Kiosk) {
-  live box = box_for_one(state.plan, state.shown)
+  live box = box_for_one(state.plan, trial.shown)
 
   <ul class="lineup" aria-label="Each traveler alone">
     for i, traveler in state.plan.travelers key i {
@@ -172,7 +174,7 @@ view Lamp(frame: Frame, light: Light, on.grab: F64) {
 
 // The post, the shelf, and the case of the screen. The children are drawn on the post.
 view Stand(kiosk: Kiosk, travelers: [Traveler], children: view()) {
-  live height = in_cm(state.shown.height)
+  live height = in_cm(trial.shown.height)
   live post = max(in_cm(state.plan.mount.holes.max() else 0), @height) + 6.0
   live half = in_cm(kiosk.area.half_height) + 1.5
 
@@ -187,17 +189,17 @@ view Stand(kiosk: Kiosk, travelers: [Traveler], children: view()) {
     height="3.5"
     rx="1"
   />
-  <g transform="translate(0 {-@height}) rotate({F64(-state.shown.tilt) / 100.0})">
+  <g transform="translate(0 {-@height}) rotate({F64(-trial.shown.tilt) / 100.0})">
     <rect class="case" x="-4.5" y={-@half} width="4.5" height={@half * 2.0} rx="1.2"/>
   </g>
 }
 
 view Measures() {
-  live height = in_cm(state.shown.height)
+  live height = in_cm(trial.shown.height)
 
   <path class="dimension" d="M-7 {-@height} H-36 M-32 {-@height} V0"/>
-  <text class="measure" x="-36" y={-@height / 2.0}>{state.unit.show(state.shown.height)}</text>
+  <text class="measure" x="-36" y={-@height / 2.0}>{state.unit.show(trial.shown.height)}</text>
   <text class="measure" x="-36" y={-@height / 2.0} dy="1.3em">
-    "{Unit.degrees.show(state.shown.tilt)} tilt"
+    "{Unit.degrees.show(trial.shown.tilt)} tilt"
   </text>
 }

@@ -3,6 +3,9 @@ import ../kiosk { Kiosk }
 import ../plan { Setting }
 import ../remedy { Part, Remedy, with_figure }
 import ../state
+import ../state/light_drag
+import ../state/trial
+import ../state/ways_search
 import ../verdict { suits }
 import ../ways { Ways }
 import ../wording {
@@ -11,16 +14,16 @@ import ../wording {
 }
 
 pub view WaysPanel() {
-  if not state.has_room_for_ways { return }
+  if not light_drag.has_room_for_ways { return }
 
   // It takes the focus if the ways go from under it.
   <section tabindex="-1" class="panel ways" class.unneeded={state.has_passing_setting}>
     <header>
       <h2>"Ways to suit everyone"</h2>
-      <p class="muted" role="status">{summary(state.ways, state.is_light_held)}</p>
+      <p class="muted" role="status">{summary(ways_search.ways, light_drag.is_held)}</p>
     </header>
-    <ol class.waiting={state.ways is none}>
-      if state.ways is some(ways) {
+    <ol class.waiting={ways_search.ways is none}>
+      if ways_search.ways is some(ways) {
         for part in Part.all { <OneChange ways={ways} part={part}/> }
         <TwoKiosks ways={ways}/>
       }
@@ -74,7 +77,7 @@ view Offer(ways: Ways, part: Part, remedy: Remedy) {
     aria-label="Apply: {title(part)}"
     on.click={
       Window.focus("answer")
-      state.apply_remedy(part)
+      ways_search.apply_remedy(part)
     }
   >
     "Apply"
@@ -108,9 +111,9 @@ view OneKiosk(ways: Ways, letter: Str, setting: Setting) {
     <button
       class="screen-only"
       aria-label="Try kiosk {letter}"
-      aria-pressed={state.shown == setting}
+      aria-pressed={trial.shown == setting}
       on.click={
-        state.try_setting(setting)
+        trial.try_setting(setting)
         Window.scroll_into_view("side-view")
       }
     >

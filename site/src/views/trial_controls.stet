@@ -2,30 +2,31 @@
 import ../picking { Way, step_along }
 import ../plan { Setting }
 import ../state
+import ../state/trial
 import ../units { Limits, Unit }
 import ../verdict { left_out }
 import ../wording { list_names, list_troubles }
 
-pub view Trial() {
+pub view TrialControls() {
   <div class="screen-only">
     <Slider
       label="Try a height"
-      amount={state.shown.height}
+      amount={trial.shown.height}
       range={state.survey.bounds.heights}
       stops={state.plan.mount.holes}
       unit={state.unit}
-      on.slide={state.try_setting(Setting { ..state.shown, height: value })}
+      on.slide={trial.try_setting(Setting { ..trial.shown, height: value })}
     />
     <Slider
       label="Try a tilt"
-      amount={state.shown.tilt}
+      amount={trial.shown.tilt}
       range={state.survey.bounds.tilts}
       stops={state.plan.mount.stops}
       unit={:degrees}
-      on.slide={state.try_setting(Setting { ..state.shown, tilt: value })}
+      on.slide={trial.try_setting(Setting { ..trial.shown, tilt: value })}
     />
     <div class="row use">
-      if state.shown != state.answer {
+      if trial.shown != state.answer {
         <UseSetting/>
       } else if state.has_passing_setting {
         <small class="muted">"To choose another setting, try it first."</small>
@@ -39,24 +40,24 @@ view UseSetting() {
   // The button goes with the trial, so the answer takes the focus.
   <button
     class="primary"
-    disabled={not state.can_choose_shown}
+    disabled={not trial.can_choose_shown}
     on.click={
       Window.focus("answer")
-      state.choose_shown()
+      trial.choose_shown()
     }
   >
     "Use this setting"
   </button>
-  if not state.can_choose_shown {
+  if not trial.can_choose_shown {
     <small class="muted">"It has to be on the mount, and suit everyone."</small>
   }
 }
 
 view Outcome() {
-  live excluded = left_out(state.plan, state.shown)
+  live excluded = left_out(state.plan, trial.shown)
 
   <div class="row">
-    if not state.plan.mount.offers(state.shown) {
+    if not state.plan.mount.offers(trial.shown) {
       <span class="badge warning">"Not on this mount"</span>
     }
     if @excluded.is_empty() {
@@ -66,7 +67,7 @@ view Outcome() {
     }
   </div>
   <ul class="troubles">
-    for i, trouble in list_troubles(state.kiosk, @excluded, state.unit) key i { <li>{trouble}</li> }
+    for i, trouble in list_troubles(trial.kiosk, @excluded, state.unit) key i { <li>{trouble}</li> }
   </ul>
 }
 
