@@ -2,7 +2,8 @@ import widgets/dialog
 import widgets/toasts
 import widgets/tooltips
 import ./sharing
-import ./state
+import ./state/earlier_plans
+import ./state/saved
 import ./views/answer { Answer }
 import ./views/inputs { Inputs }
 import ./views/margins { Margins }
@@ -15,7 +16,7 @@ import ./views/ways_panel { WaysPanel }
 with sharing.Copier = sharing.BrowserCopier {}
 
 // An earlier plan is only removed after asking.
-claim before state.forget(_) { dialog.confirm returned true }
+claim before earlier_plans.forget(_) { dialog.confirm returned true }
 
 view Page() {
   <div class="page">
@@ -29,7 +30,7 @@ view Page() {
       <Toolbar/>
     </header>
     <main class="results">
-      if state.is_saved_plan_unreadable {
+      if saved.is_unreadable {
         <p class="alert warning">
           "The plan saved in this browser couldn't be read, so this is an example."
         </p>

@@ -1,6 +1,6 @@
-import test_tabs { css, open_blank_tab, open_tab }
+import test_tabs { css, open_tab }
 import ./fixtures { at, fixed_at, hall, sam, simple, tia }
-import ./page_helpers { enter, headline, link_to, open_example, open_with, saved_plan }
+import ./page_helpers { headline, link_to, open_example, open_with }
 import ./plan { Light, Mount, Plan, Screen, Shelf, Traveler }
 import ./units { cm }
 
@@ -16,36 +16,6 @@ test "an example and the choice of units last through a reload" {
   tab.reload()
   expect tab.texts(css(".answer strong")) == ["It leaves out Maya."]
   expect tab.attribute("in", "aria-pressed") == "true"
-}
-
-test "Undo takes back an example and then an edit, and Redo goes forward again" {
-  tab = open_with(simple)
-  enter(tab, "Width (cm)", "40.0")
-  expect tab.is_disabled("Undo")
-  enter(tab, "Width (cm)", "31")
-  open_example(tab, "A high ceiling")
-  tab.click("Undo")
-  expect tab.value("Width (cm)") == "31"
-  tab.click("Undo")
-  expect saved_plan(tab) == simple and tab.is_disabled("Undo")
-  tab.click("Redo")
-  expect tab.value("Width (cm)") == "31"
-}
-
-test "two tabs keep each other's edits" {
-  first = open_with(simple)
-  second = open_tab("/")
-  enter(first, "Width (cm)", "31")
-  enter(second, "Height (cm)", "22")
-  expect first.value("Height (cm)") == "22" and second.value("Width (cm)") == "31"
-  expect first.is_disabled("Undo")
-}
-
-test "a saved plan that can't be read is reported" {
-  tab = open_blank_tab()
-  tab.store(:local, "plan", "[1, 2")
-  tab.visit("/")
-  expect tab.is_visible("The plan saved in this browser couldn't be read, so this is an example.")
 }
 
 test "the twelfth traveler counts in every part of the page" {

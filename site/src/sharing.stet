@@ -5,6 +5,7 @@ import router
 import widgets/toasts
 import ./roster { read_plan }
 import ./state
+import ./state/notices
 
 // A test can't make the browser's clipboard refuse, so it takes this port's place instead.
 pub port Copier {
@@ -38,7 +39,7 @@ task open_link {
     state.open(shared)
     toasts.show("Opened the link's plan. If it replaced one of yours, that's under Earlier plans.")
   } else {
-    state.warn_of_damaged_link()
+    notices.warn_of_damaged_link()
   }
 
   // Otherwise a reload would put the link's plan back over later edits.

@@ -1,6 +1,7 @@
 // Dragging the light. The page follows it at once, and it's saved, as one step, when it's let go.
 import ../plan { LightDistance }
 import ../state
+import ./saved
 
 // Where the light is being dragged to.
 pub var distance: LightDistance? = none
@@ -23,5 +24,5 @@ pub fn move_to(dragged_to: LightDistance) {
 pub fn put_back() { @distance = none }
 
 pub fn let_go() {
-  if @distance.take() is some(dropped_at) { state.change(it => it.light.distance = dropped_at) }
+  if @distance.take() is some(dropped_at) { saved.change(it => it.light.distance = dropped_at) }
 }

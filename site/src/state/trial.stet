@@ -3,6 +3,7 @@ import ../choice { can_choose, with_choice }
 import ../kiosk { Kiosk }
 import ../plan { Setting }
 import ../state
+import ./saved
 
 var tried: Setting? = none
 
@@ -24,6 +25,6 @@ pub fn end() { @tried = none }
 pub live can_choose_shown = can_choose(state.plan, @shown)
 
 pub fn choose_shown() {
-  state.change(it => it = with_choice(it, @shown))
+  saved.write_edited(with_choice(saved.plan, @shown))
   end()
 }

@@ -4,6 +4,7 @@ import ../remedy { Part, with_figure }
 import ../state
 import ../ways { Ways, find_ways }
 import ./light_drag
+import ./saved
 import ./trial
 
 var last_found: Ways? = none
@@ -29,7 +30,6 @@ task look_for_ways {
 
 pub fn apply_remedy(part: Part) {
   remedy = @ways?.remedies.get(part) else return
-  mended = with_figure(state.plan, part, remedy.figure)
-  state.change(it => it = mended)
+  saved.write_edited(with_figure(state.plan, part, remedy.figure))
   trial.end()
 }

@@ -1,6 +1,7 @@
 // The fields for the screen, the shelf, the mount and the light.
 import ../plan
 import ../state
+import ../state/saved
 import ./fields { AmountField, StopsField }
 
 pub view KioskForm() {
@@ -18,21 +19,21 @@ view ScreenFields(screen: plan.Screen) {
       amount={screen.width}
       unit={state.unit}
       limits={plan.side_limits}
-      on.enter={state.change(it => it.screen.width = value)}
+      on.enter={saved.change(it => it.screen.width = value)}
     />
     <AmountField
       label="Height"
       amount={screen.height}
       unit={state.unit}
       limits={plan.side_limits}
-      on.enter={state.change(it => it.screen.height = value)}
+      on.enter={saved.change(it => it.screen.height = value)}
     />
     <AmountField
       label="Viewing limit"
       amount={state.plan.view_limit}
       unit={:degrees}
       limits={plan.view_limits}
-      on.enter={state.change(it => it.view_limit = value)}
+      on.enter={saved.change(it => it.view_limit = value)}
     />
     <small>"The limit is how far from straight on anyone may see any part of it."</small>
   </fieldset>
@@ -46,14 +47,14 @@ view ShelfFields(shelf: plan.Shelf) {
       amount={shelf.depth}
       unit={state.unit}
       limits={plan.depth_limits}
-      on.enter={state.change(it => it.shelf.depth = value)}
+      on.enter={saved.change(it => it.shelf.depth = value)}
     />
     <AmountField
       label="Shelf height"
       amount={shelf.height}
       unit={state.unit}
       limits={plan.shelf_limits}
-      on.enter={state.change(it => it.shelf.height = value)}
+      on.enter={saved.change(it => it.shelf.height = value)}
     />
     <small>"Depth is from the screen's center. Enter 0 for no shelf."</small>
   </fieldset>
@@ -68,14 +69,14 @@ view MountFields(mount: plan.Mount) {
       chosen={state.plan.choice?.height}
       unit={state.unit}
       limits={plan.hole_limits}
-      on.enter={state.change(it => it.mount.holes = value.map(hole => plan.Height(hole)))}
+      on.enter={saved.change(it => it.mount.holes = value.map(hole => plan.Height(hole)))}
     />
     <StopsField
       label="Tilt stops"
       stops={mount.stops}
       unit={:degrees}
       limits={plan.tilt_limits}
-      on.enter={state.change(it => it.mount.stops = value.map(stop => plan.Tilt(stop)))}
+      on.enter={saved.change(it => it.mount.stops = value.map(stop => plan.Tilt(stop)))}
     />
     <small>"Give the height of the screen's center at each hole. Tilt is back from upright."</small>
   </fieldset>
@@ -89,21 +90,21 @@ view LightFields(light: plan.Light) {
       amount={light.distance}
       unit={state.unit}
       limits={plan.light_distance_limits}
-      on.enter={state.change(it => it.light.distance = value)}
+      on.enter={saved.change(it => it.light.distance = value)}
     />
     <AmountField
       label="Light height"
       amount={light.height}
       unit={state.unit}
       limits={plan.light_height_limits}
-      on.enter={state.change(it => it.light.height = value)}
+      on.enter={saved.change(it => it.light.height = value)}
     />
     <AmountField
       label="Light width"
       amount={light.width}
       unit={state.unit}
       limits={plan.light_width_limits}
-      on.enter={state.change(it => it.light.width = value)}
+      on.enter={saved.change(it => it.light.width = value)}
     />
     <small>
       "Distance is out to its middle, or negative behind the kiosk. Width is front to back."

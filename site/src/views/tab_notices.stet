@@ -1,25 +1,25 @@
 // Says when the plan below isn't the one that was opened in this tab.
-import ../state
+import ../state/notices
 
 pub view TabNotices() {
-  if state.is_link_damaged {
+  if notices.is_link_damaged {
     <Notice
       text="That link is damaged, so the plan below isn't the link's."
       dismiss_label="Dismiss the warning about the link"
-      on.dismiss={state.dismiss_link_warning()}
+      on.dismiss={notices.dismiss_link_warning()}
     />
   }
-  if state.is_plan_swapped {
+  if notices.is_plan_swapped {
     <Notice
       text="Another tab opened a different plan, so this isn't the one you had here."
       dismiss_label="Dismiss the notice about another tab"
-      on.dismiss={state.accept_shared_plan()}
+      on.dismiss={notices.adopt_saved_plan()}
     >
       <button
         class="primary"
         on.click={
           Window.focus("answer")
-          state.bring_own_plan_back()
+          notices.bring_own_plan_back()
         }
       >
         "Bring mine back"

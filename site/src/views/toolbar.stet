@@ -4,8 +4,10 @@ import widgets/menus
 import ../examples { Example }
 import ../sharing
 import ../state
+import ../state/earlier_plans
+import ../state/saved
 import ../units { Unit }
-import ./earlier_plans { EarlierPlans }
+import ./earlier_menu { EarlierMenu }
 
 pub view Toolbar() {
   // It takes the focus if the menu of earlier plans goes.
@@ -14,8 +16,8 @@ pub view Toolbar() {
       class="ghost icon"
       aria-label="Undo"
       data-tip="Undo"
-      disabled={not state.can_undo}
-      on.click={state.undo_change()}
+      disabled={not saved.can_undo}
+      on.click={saved.undo_change()}
     >
       <Icon name={icons.undo_2}/>
     </button>
@@ -23,8 +25,8 @@ pub view Toolbar() {
       class="ghost icon"
       aria-label="Redo"
       data-tip="Redo"
-      disabled={not state.can_redo}
-      on.click={state.redo_change()}
+      disabled={not saved.can_redo}
+      on.click={saved.redo_change()}
     >
       <Icon name={icons.redo_2}/>
     </button>
@@ -41,7 +43,7 @@ pub view Toolbar() {
         <menus.MenuItem on.click={state.open(example.plan())}>{example.title}</menus.MenuItem>
       }
     </menus.Menu>
-    if not state.earlier_plans.is_empty() { <EarlierPlans/> }
+    if not earlier_plans.oldest_first.is_empty() { <EarlierMenu/> }
     <button aria-label="Copy link" on.click={sharing.copy_link()}>
       <Icon name={icons.link}/>
       <span class="wide-only">"Copy link"</span>

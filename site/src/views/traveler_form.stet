@@ -4,6 +4,7 @@ import widgets/menus
 import ../plan { Traveler }
 import ../roster { Build, add_traveler, rename_traveler }
 import ../state
+import ../state/saved
 import ./fields { AmountField }
 
 pub view TravelerForm() {
@@ -18,7 +19,7 @@ pub view TravelerForm() {
   <menus.Menu disabled={@travelers.size == plan.max_travelers}>
     view label() { <Icon name={icons.plus}/> "Add a traveler" }
     for build in Build.all {
-      <menus.MenuItem on.click={state.change(it => add_traveler(edit it, build))}>
+      <menus.MenuItem on.click={saved.change(it => add_traveler(edit it, build))}>
         {build.title}
       </menus.MenuItem>
     }
@@ -30,7 +31,7 @@ pub view TravelerForm() {
       amount={state.plan.shoulder_drop}
       unit={state.unit}
       limits={plan.drop_limits}
-      on.enter={state.change(it => it.shoulder_drop = value)}
+      on.enter={saved.change(it => it.shoulder_drop = value)}
     />
     <small>
       "The shoulder is this far below the eyes. Reach is from there to the fingertip, with any lean. "
@@ -47,21 +48,21 @@ view TravelerFields(index: Int, traveler: Traveler) {
       amount={traveler.eye_height}
       unit={state.unit}
       limits={plan.eye_limits}
-      on.enter={state.change(it => it.travelers[index].eye_height = value)}
+      on.enter={saved.change(it => it.travelers[index].eye_height = value)}
     />
     <AmountField
       label="Reach"
       amount={traveler.reach}
       unit={state.unit}
       limits={plan.reach_limits}
-      on.enter={state.change(it => it.travelers[index].reach = value)}
+      on.enter={saved.change(it => it.travelers[index].reach = value)}
     />
     <AmountField
       label="Gap"
       amount={traveler.gap}
       unit={state.unit}
       limits={plan.gap_limits}
-      on.enter={state.change(it => it.travelers[index].gap = value)}
+      on.enter={saved.change(it => it.travelers[index].gap = value)}
     />
     if traveler.is_seated_at_standing_height() {
       <p class="alert warning whole-row" role="alert">
@@ -78,12 +79,12 @@ view Identity(index: Int, traveler: Traveler) {
       maxlength="24"
       autocomplete="off"
       value={traveler.name}
-      on.change={state.change(it => rename_traveler(edit it, index, value))}
+      on.change={saved.change(it => rename_traveler(edit it, index, value))}
     />
     <select
       aria-label="Posture"
       value={traveler.posture}
-      on.change={state.change(it => it.travelers[index].posture = value)}
+      on.change={saved.change(it => it.travelers[index].posture = value)}
     >
       <option value="standing">"Standing"</option>
       <option value="seated">"Seated"</option>
@@ -92,7 +93,7 @@ view Identity(index: Int, traveler: Traveler) {
       class="ghost icon screen-only"
       aria-label="Remove {traveler.name}"
       disabled={state.plan.travelers.size == 1}
-      on.click={state.change(it => _ = it.travelers.remove(index))}
+      on.click={saved.change(it => _ = it.travelers.remove(index))}
     >
       <Icon name={icons.x}/>
     </button>

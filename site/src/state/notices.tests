@@ -2,10 +2,10 @@
 import json
 import random
 import test_tabs { BrowserTab, css, open_blank_tab, open_tab, wait }
-import ./choice { with_choice }
-import ./fixtures { at, hall }
-import ./page_helpers { Source, enter, link_to, open_from, open_with, saved_plan }
-import ./plan { Plan }
+import ../choice { with_choice }
+import ../fixtures { at, hall }
+import ../page_helpers { Source, enter, link_to, open_from, open_with, saved_plan }
+import ../plan { Plan }
 
 with test_tabs
 

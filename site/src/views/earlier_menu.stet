@@ -5,12 +5,13 @@ import widgets/dialog
 import widgets/menus
 import ../earlier { Earlier }
 import ../state
+import ../state/earlier_plans
 import ../wording { describe_plan }
 
-pub view EarlierPlans() {
+pub view EarlierMenu() {
   <menus.Menu>
     view label() { "Earlier plans" <Icon name={icons.chevron_down}/> }
-    for i, earlier in reverse state.earlier_plans key i {
+    for i, earlier in reverse earlier_plans.oldest_first key i {
       <div class="earlier" role="group">
         <menus.MenuItem on.click={state.open(earlier.plan.value)}>
           <div class="title">
@@ -43,6 +44,6 @@ action ask_to_remove(number: Int, earlier: Earlier) {
     accept: "Remove",
     is_destructive: true,
   ) {
-    state.forget(earlier.plan.value)
+    earlier_plans.forget(earlier.plan.value)
   }
 }
