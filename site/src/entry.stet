@@ -37,8 +37,7 @@ pub fn read_stops(
   // A list that seems to have the choice really has it, however the numbers were rounded.
   claim if succeeds { has_no_look_alike(result, chosen, unit) }
 
-  if has_comma_between_digits(text) { fail Misread { advice: comma_advice } }
-  words = split_words(text.lower_ascii().replace(unit.symbol, " "))
+  words = split_list(text.lower_ascii().replace(unit.symbol, " "))
   var stops = List<Int>(), at = 0
   while at < words.size {
     invariant has_no_look_alike(stops, chosen, unit)
@@ -48,11 +47,14 @@ pub fn read_stops(
       else => (List.filled(1, number(words[at])), 1)
     }
 
-    for amount in numbers.flat_map(it => stops_meant(it, unit, limits, before)) {
+    for typed in numbers {
       invariant has_no_look_alike(stops, chosen, unit)
 
-      stop = chosen_if_alike(amount, chosen, unit)
-      if not stops.has(stop) { stops.push(stop) }
+      for stop in stops_meant(typed, unit, limits, before, chosen) {
+        invariant has_no_look_alike(stops, chosen, unit)
+
+        if not stops.has(stop) { stops.push(stop) }
+      }
     }
 
     if stops.size > max_stops { fail too_many() }
@@ -69,41 +71,43 @@ spec fn has_no_look_alike(stops: [Int], chosen: Int?, unit: Unit) -> Bool {
   }
 }
 
-// Inches are shown rounded, so a number that was left alone stands for the stop that it showed.
-fn stops_meant(typed: F64, unit: Unit, limits: Limits, before: [Int]) -> List<Int> {
-  kept = before.filter(stop => unit.number(stop).to_float() == typed)
-  if kept.is_empty() { [to_amount(typed, unit, limits)] } else { kept }
+// Inches are shown rounded, so what's typed may stand for a height that the plan already has. A
+// number that was left as the field showed it stands for the stops that it showed. One that reads
+// like the choice stands for the choice, however it was come by.
+fn stops_meant(typed: F64, unit: Unit, limits: Limits, before: [Int], chosen: Int?) -> List<Int> {
+  claim if succeeds { has_no_look_alike(result, chosen, unit) }
+
+  var stops = before.filter(stop => unit.reading(stop) == typed)
+  if stops.is_empty() { stops.push(to_amount(typed, unit, limits)) }
+  height = chosen else return stops
+  stops.map(stop => if unit.reads_same(stop, height) { height } else { stop })
 }
 
-// Only in inches can two different heights read the same.
-fn chosen_if_alike(amount: Int, chosen: Int?, unit: Unit) -> Int {
-  if chosen is some(height) and unit.number(height) == unit.number(amount) {
-    height
-  } else {
-    amount
+// Splits a list at its spaces and commas. It refuses a comma that could be a decimal point, since a
+// wrong guess would invent stops that the mount lacks.
+fn split_list(text: Str) -> List<Text> {
+  // Between digits, as in "0,7,5", there's no telling which commas are points.
+  if has_comma_between_digits(text) { fail Misread { advice: comma_advice } }
+
+  var words = List<Text>()
+  for clump in text.words() {
+    parts = clump.split(',').list().filter(part => not part.is_empty())
+
+    // Two parts with no space, as in "7,,5" or "7.,5", may be one number with a slip at its point.
+    // A number has no more than two parts, so three, as in "-10,-5,-2", can only be a list.
+    if parts.size == 2 { fail Misread { advice: list_advice } }
+    for part in parts { words.push(part) }
   }
+
+  words
 }
 
-// "7,5" may be one number or two, and a wrong guess would invent stops that the mount lacks.
 fn has_comma_between_digits(text: Str) -> Bool {
   for at in 1..text.size - 1 {
     if text[at] == ',' and text[at - 1].is_digit() and text[at + 1].is_digit() { return true }
   }
 
   false
-}
-
-fn split_words(text: Str) -> List<Text> {
-  var words = List<Text>()
-  for word in text.words() {
-    parts = word.split(',').list().filter(part => not part.is_empty())
-
-    // A slip such as "7,,5" or "7.,5" may be one number or two as well.
-    if parts.size == 2 { fail Misread { advice: list_advice } }
-    for part in parts { words.push(part) }
-  }
-
-  words
 }
 
 fn number(word: Str) -> F64 { word.to_float() else fail Misread { advice: list_advice } }

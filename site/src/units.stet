@@ -25,6 +25,14 @@ pub fn Unit.number(self, amount: Int) -> Text {
   without_zeros((F64(amount) / F64(@size)).to_fixed(2))
 }
 
+// The number that someone reads there. It isn't compared as text, since "-0" reads like "0".
+pub fn Unit.reading(self, amount: Int) -> F64 {
+  @number(amount).to_float() else panic("a number reads back")
+}
+
+// Only in inches can two different amounts read the same.
+pub fn Unit.reads_same(self, one: Int, other: Int) -> Bool { @reading(one) == @reading(other) }
+
 pub fn Unit.show(self, amount: Int) -> Text { "{@number(amount)}{@suffix}" }
 
 // Three places tell any two lengths apart, even in inches.
@@ -55,3 +63,5 @@ expect Unit.degrees.show(0) == "0°"
 expect Unit.centimeters.show_rounded_down(199) == "1.9 cm"
 expect Unit.centimeters.show_rounded_up(1) == "0.1 cm"
 expect Unit.inches.show_rounded_up(2 * inch) == "2.0 in"
+expect Unit.inches.reads_same(11000, 11001) and not Unit.inches.reads_same(11000, 11003)
+expect Unit.inches.reads_same(-1, 0) and not Unit.centimeters.reads_same(-1, 0)

@@ -114,10 +114,9 @@ pub table name_of_figure(part: Part) -> Str {
   :light      => "distance"
 }
 
-// The figure that a way changes from. They're compared as numbers, since "-0" reads like "0".
+// The figure that a way changes from.
 pub fn describe_old_figure(was: Int, becomes: Int, unit: Unit) -> Text {
-  is_alike = unit.number(was).to_float() == unit.number(becomes).to_float()
-  if is_alike { unit.show_finely(was) } else { unit.show(was) }
+  if unit.reads_same(was, becomes) { unit.show_finely(was) } else { unit.show(was) }
 }
 
 // Gives the range that was tried, for a part where no figure works.
