@@ -1,5 +1,4 @@
 // The team's own choice of setting, and when it's the answer.
-import json
 import ./findings { examine }
 import ./kiosk { Kiosk }
 import ./plan { Plan, Setting, Traveler }
@@ -23,11 +22,6 @@ pub proof fn choosing_changes_no_margin(
   claim examine(Kiosk(with_choice(plan, choice), setting), traveler, need)
     == examine(Kiosk(plan, setting), traveler, need)
   claim left_out(with_choice(plan, choice), setting) == left_out(plan, setting)
-}
-
-// A link holds a plan as this text.
-pub proof fn choice_reads_back(plan: Plan) {
-  claim json.try_decode<Plan>(json.encode(plan)) == plan
 }
 
 // The installer is never sent to a hole that isn't there, or to one that leaves someone out.

@@ -140,7 +140,8 @@ pub const narrow_view = Plan {
   view_limit: 42 * degree,
 }
 
-// The light is behind the kiosk, and nowhere near the screen.
+// The screen's top edge is 5 cm higher than the light. That hangs a meter behind the kiosk, so the
+// two don't touch, and there's no glare.
 pub const near_light = Plan {
   ..hall,
   screen: Screen { ..hall.screen, height: 50 * cm },

@@ -25,21 +25,21 @@ fn pick_along(range: Limits, unit: Unit, share: F64) -> Int {
   (steps * unit.half()).clamp(range.low, range.high)
 }
 
-pub type Way = down | up
+pub type Direction = down | up
 
 // The next half unit, or one of the mount's stops if that comes first.
-pub fn step_along(range: Limits, unit: Unit, stops: [Int], from: Int, way: Way) -> Int {
+pub fn step_along(range: Limits, unit: Unit, stops: [Int], from: Int, direction: Direction) -> Int {
   // No stop is skipped, and each step goes the right way until the range ends.
   claim every stop in stops { not (min(from, result) < stop < max(from, result)) }
   claim if range.has(from) {
-    match way {
+    match direction {
       :up => from < result <= range.high or result == range.high
       :down => range.low <= result < from or result == range.low
     }
   }
 
   half = unit.half()
-  var next = match way {
+  var next = match direction {
     :up => min((from.floor_div(half) + 1) * half, range.high)
     :down => max((from.ceil_div(half) - 1) * half, range.low)
   }

@@ -123,3 +123,8 @@ pub data Plan {
 } where 1 <= travelers.size <= max_travelers
 
 pub Plan is Json
+
+// A link holds a plan as this text.
+pub proof fn linked_plan_reads_back(plan: Plan) {
+  claim json.try_decode<Plan>(json.encode(plan)) == plan
+}

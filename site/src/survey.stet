@@ -43,14 +43,14 @@ pub data Survey {
   edges: List<Edge> = [],
 }
 
-pub fn Survey.new(plan: Plan, suggested: Setting) -> Survey {
+pub fn Survey.new(plan: Plan, answer: Setting) -> Survey {
   bounds = Bounds.of(plan)
   grid = grid_through_passing(plan, grid_for(plan, bounds))
   nodes = grid.nodes()
   unmet = nodes.map(setting => unmet_needs(Kiosk(plan, setting), plan.travelers))
   zones = Need.all.map(need => find_zone(plan, grid, unmet.map(it => it.has(need)), need))
   var at_nodes = unmet.map(it => it.is_empty())
-  without = if at_nodes.has(true) { List<Traveler>() } else { left_out(plan, suggested) }
+  without = if at_nodes.has(true) { List<Traveler>() } else { left_out(plan, answer) }
   if without.size == plan.travelers.size { return Survey { bounds, zones, without } }
 
   rest = Plan { ..plan, travelers: plan.travelers.filter(it => not without.has(it)) }

@@ -71,9 +71,9 @@ test "people stand back from a screen that overhangs the shelf" {
 }
 
 // The slow model works in the room's frame with floats, and tries points all over the glass.
-data Survey { farthest: F64 = 0.0, steepest: F64 = 0.0, nearest_to_light: F64 = 1e12 }
+data Extremes { farthest: F64 = 0.0, steepest: F64 = 0.0, nearest_to_light: F64 = 1e12 }
 
-fn survey(plan: Plan, setting: Setting, traveler: Traveler) -> Survey {
+fn sample_glass(plan: Plan, setting: Setting, traveler: Traveler) -> Extremes {
   tilt = (F64(setting.tilt) / 100.0).to_radians()
   (normal_x, normal_y) = (tilt.cos(), tilt.sin())
   overhang = F64(plan.screen.height) / 2.0 * normal_y.abs()
@@ -82,7 +82,7 @@ fn survey(plan: Plan, setting: Setting, traveler: Traveler) -> Survey {
   is_behind = body_x * normal_x + rise * normal_y < 0.0
   edge = F64(plan.screen.height) / if rise * normal_x > body_x * normal_y { 2.0 } else { -2.0 }
   to_edge = (body_x + edge * normal_y).hypot(rise - edge * normal_x)
-  var found = Survey {}
+  var found = Extremes {}
   for row in -100..=100 {
     along = F64(plan.screen.height * row) / 200.0
     (x, y) = (-along * normal_y, F64(setting.height) + along * normal_x)
@@ -120,7 +120,7 @@ test "the rules agree with tracing rays across the room, except within rounding 
     setting = Setting { height, tilt: plan.mount.stops[i] }
     kiosk = Kiosk(plan, setting)
     for traveler in plan.travelers {
-      found = survey(plan, setting, traveler)
+      found = sample_glass(plan, setting, traveler)
       spare_reach = F64(traveler.reach) - found.farthest
       spare_angle = F64(plan.view_limit) - found.steepest
       if spare_reach.abs() > 2.0 { expect meets(kiosk, traveler, :reach) == (spare_reach > 0.0) }

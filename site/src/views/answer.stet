@@ -15,11 +15,12 @@ pub view Answer() {
     class.fails={not @excluded.is_empty()}
     role="status"
   >
-    if @excluded.is_empty() { <Suggestion/> } else { <Closest names={list_names(@excluded)}/> }
+    if @excluded.is_empty() { <MountIt/> } else { <Closest names={list_names(@excluded)}/> }
   </section>
 }
 
-view Suggestion() {
+// The setting passes, whether it's the team's choice or the page's own pick.
+view MountIt() {
   live settings = state.plan.mount.settings()
   live passing = @settings.count(setting => passes(state.plan, setting))
 

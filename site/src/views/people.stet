@@ -14,18 +14,19 @@ pub view People(kiosk: Kiosk, only: Str, frame: Frame) {
   live numbered = List.filled_by(@travelers.size, i => (i, @travelers[i]))
 
   // The names go in order from the top.
-  live chosen =
+  live in_picture =
     @numbered.filter(it => only.is_empty() or it.1.name == only).sorted_by(it => -it.1.eye_height)
-  live name_ys = spread_out(@chosen.map(it => drawn(kiosk.eye(it.1)).y), frame.pixel() * 19.0, 0.0)
+  live name_ys =
+    spread_out(@in_picture.map(it => drawn(kiosk.eye(it.1)).y), frame.pixel() * 19.0, 0.0)
   live name_x = (@travelers.map(it => drawn(kiosk.eye(it)).x).max() else 0.0) + name_offset
 
   // They all use the same spot, so only one body is drawn. It's the first who's left out, if any.
-  live in_full = @chosen.min_by(it => (suits(kiosk, it.1), it.0))
+  live in_full = @in_picture.min_by(it => (suits(kiosk, it.1), it.0))
 
   if @in_full is some((i, traveler)) {
     <g class="person-{i % 6}"><Figure kiosk={kiosk} traveler={traveler}/></g>
   }
-  for rank, (i, traveler) in @chosen key i {
+  for rank, (i, traveler) in @in_picture key i {
     <g class="person-{i % 6}" class.faint={i != @in_full?.0}>
       <Lines kiosk={kiosk} traveler={traveler}/>
       <Name

@@ -15,11 +15,11 @@ import ./trial_controls { TrialControls }
 
 pub view SideView() {
   var is_close_up = false
-  var chosen_name = ""
+  var name_to_draw = ""
 
-  // The choice lapses if that traveler is renamed or removed.
-  live only = if state.plan.travelers.any(it => it.name == @chosen_name) {
-    @chosen_name
+  // Everyone is drawn again if that traveler is renamed or removed.
+  live only = if state.plan.travelers.any(it => it.name == @name_to_draw) {
+    @name_to_draw
   } else {
     ""
   }
@@ -28,7 +28,7 @@ pub view SideView() {
     <header>
       <h2>"Side view"</h2>
       <div class="row screen-only">
-        <select aria-label="Who to draw" value={@only} on.change={@chosen_name = value}>
+        <select aria-label="Who to draw" value={@only} on.change={@name_to_draw = value}>
           <option value="">"Everyone"</option>
           for i, traveler in state.plan.travelers key i {
             <option value={traveler.name}>"Only {traveler.name}"</option>

@@ -1,5 +1,5 @@
 // Sliders for trying a setting, how that setting turns out, and the button that chooses it.
-import ../picking { Way, step_along }
+import ../picking { Direction, step_along }
 import ../plan { Setting }
 import ../state
 import ../state/trial
@@ -75,14 +75,14 @@ view Outcome() {
 view Slider(label: Str, amount: Int, range: Limits, stops: [Int], unit: Unit, on.slide: Int) {
   fn step(event: KeyEvent) {
     if event.alt or event.meta { return }  // These are the browser's Back and Forward.
-    way: Way = match event.key {
+    direction: Direction = match event.key {
       "ArrowRight" | "ArrowUp" => :up
       "ArrowLeft" | "ArrowDown" => :down
       else => return
     }
 
     event.prevent_default()
-    on.slide(step_along(range, unit, stops, amount, way))
+    on.slide(step_along(range, unit, stops, amount, direction))
   }
 
   <label class="slider">
