@@ -25,6 +25,7 @@
 .need-shelf { --need: light-dark(#4a5666, #aab5c2); }
 .need-room { --need: light-dark(#7048e8, #b197fc); }
 
+/* views/colors.stet counts these. */
 .person-0 { --person: light-dark(#0b7285, #4cc9dd); }
 .person-1 { --person: light-dark(#9c36b5, #dd96f0); }
 .person-2 { --person: light-dark(#364fc7, #91a7ff); }

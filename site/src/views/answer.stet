@@ -19,6 +19,9 @@ pub view Answer() {
   </section>
 }
 
+// A button that goes when it's pressed calls this, or the keyboard would lose its place.
+pub fn focus_answer() { Window.focus("answer") }
+
 // The setting passes, whether it's the team's choice or the page's own pick.
 view MountIt() {
   live settings = state.plan.mount.settings()

@@ -7,6 +7,7 @@ import ../state
 import ../state/trial
 import ../verdict { Need }
 import ../wording { describe_finding, describe_setting }
+import ./colors { color_of }
 
 pub data Person { index: Int, name: Text }
 pub Person is fields.Fields
@@ -33,7 +34,7 @@ view Cell(person: Person, need: Need?) {
   match need {
     some(known) => <Margin finding={examine(trial.kiosk, traveler, known)}/>
     none => {
-      <strong class="person-{person.index % 6}">{person.name}</strong>
+      <strong class="person-{color_of(person.index)}">{person.name}</strong>
       if traveler.is_seated_at_standing_height() {
         <small class="warning">"Seated, but this looks like a standing height"</small>
       }

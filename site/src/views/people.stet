@@ -6,6 +6,7 @@ import ../scene { Arc, arc_points, glare_ray, sight_lines }
 import ../state
 import ../units { cm }
 import ../verdict { meets, suits }
+import ./colors { color_of }
 import ./figure { Figure }
 
 // `only` is the name of the one traveler to draw, or is empty for all of them.
@@ -24,10 +25,10 @@ pub view People(kiosk: Kiosk, only: Str, frame: Frame) {
   live in_full = @in_picture.min_by(it => (suits(kiosk, it.1), it.0))
 
   if @in_full is some((i, traveler)) {
-    <g class="person-{i % 6}"><Figure kiosk={kiosk} traveler={traveler}/></g>
+    <g class="person-{color_of(i)}"><Figure kiosk={kiosk} traveler={traveler}/></g>
   }
   for rank, (i, traveler) in @in_picture key i {
-    <g class="person-{i % 6}" class.faint={i != @in_full?.0}>
+    <g class="person-{color_of(i)}" class.faint={i != @in_full?.0}>
       <Lines kiosk={kiosk} traveler={traveler}/>
       <Name
         kiosk={kiosk}

@@ -9,6 +9,7 @@ import ../state/trial
 import ../units { Unit, cm }
 import ../verdict { meets, suits }
 import ../wording { describe_setting }
+import ./colors { color_of }
 import ./figure { Figure }
 import ./people { Lines, People }
 import ./trial_controls { TrialControls }
@@ -109,7 +110,7 @@ view Lineup(kiosk: Kiosk) {
   <ul class="lineup" aria-label="Each traveler alone">
     for i, traveler in state.plan.travelers key i {
       is_suited = suits(kiosk, traveler)
-      <li class="person-{i % 6}" class.left-out={not is_suited}>
+      <li class="person-{color_of(i)}" class.left-out={not is_suited}>
         <svg viewBox={@box} aria-hidden="true">
           <Stand kiosk={kiosk} travelers={[traveler]}/>
           <Figure kiosk={kiosk} traveler={traveler}/>

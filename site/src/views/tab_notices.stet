@@ -1,5 +1,6 @@
 // Says when the plan below isn't the one that was opened in this tab.
 import ../state/notices
+import ./answer { focus_answer }
 
 pub view TabNotices() {
   if notices.is_link_damaged {
@@ -18,7 +19,7 @@ pub view TabNotices() {
       <button
         class="primary"
         on.click={
-          Window.focus("answer")
+          focus_answer()
           notices.bring_own_plan_back()
         }
       >
@@ -28,7 +29,6 @@ pub view TabNotices() {
   }
 }
 
-// The buttons go with their notice, so the answer takes the focus.
 view Notice(text: Str, dismiss_label: Str, on.dismiss, children: view() = view() {}) {
   <div class="tab-notice alert warning">
     <p role="alert">{text}</p>
@@ -37,7 +37,7 @@ view Notice(text: Str, dismiss_label: Str, on.dismiss, children: view() = view()
       <button
         aria-label={dismiss_label}
         on.click={
-          Window.focus("answer")
+          focus_answer()
           on.dismiss()
         }
       >

@@ -5,6 +5,7 @@ import ../plan { Traveler }
 import ../roster { Build, add_traveler, rename_traveler }
 import ../state
 import ../state/saved
+import ./colors { color_of }
 import ./fields { AmountField }
 
 pub view TravelerForm() {
@@ -41,7 +42,7 @@ pub view TravelerForm() {
 }
 
 view TravelerFields(index: Int, traveler: Traveler) {
-  <fieldset class="fields traveler person-{index % 6}" aria-label={traveler.name}>
+  <fieldset class="fields traveler person-{color_of(index)}" aria-label={traveler.name}>
     <Identity index={index} traveler={traveler}/>
     <AmountField
       label="Eye height"

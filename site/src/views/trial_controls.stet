@@ -6,6 +6,7 @@ import ../state/trial
 import ../units { Limits, Unit }
 import ../verdict { left_out }
 import ../wording { list_names, list_troubles }
+import ./answer { focus_answer }
 
 pub view TrialControls() {
   <div class="screen-only">
@@ -37,12 +38,11 @@ pub view TrialControls() {
 }
 
 view UseSetting() {
-  // The button goes with the trial, so the answer takes the focus.
   <button
     class="primary"
     disabled={not trial.can_choose_shown}
     on.click={
-      Window.focus("answer")
+      focus_answer()
       trial.choose_shown()
     }
   >

@@ -12,6 +12,7 @@ import ../wording {
   describe_old_figure, describe_setting, describe_tightest, describe_tried, list_names,
   name_of_figure,
 }
+import ./answer { focus_answer }
 
 pub view WaysPanel() {
   if not light_drag.has_room_for_ways { return }
@@ -71,12 +72,11 @@ view Offer(ways: Ways, part: Part, remedy: Remedy) {
   </p>
   <p class="muted">"Tightest margin: {describe_tightest(@changed, remedy.setting, ways.unit)}."</p>
 
-  // The button goes with the ways, so the answer takes the focus.
   <button
     class="screen-only"
     aria-label="Apply: {title(part)}"
     on.click={
-      Window.focus("answer")
+      focus_answer()
       ways_search.apply_remedy(part)
     }
   >
