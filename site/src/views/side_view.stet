@@ -1,5 +1,5 @@
 // The kiosk from the side, with arm arcs, sight lines and reflected light.
-import ../frame { Frame, box_for_one, drawn_points, in_cm }
+import ../frame { Frame, box_for_one, drawn_points, in_cm, measures_offset }
 import ../kiosk { Kiosk, nearest }
 import ../plan { Light, Traveler, light_distance_limits }
 import ../scene { incoming_light, reflected_light }
@@ -161,6 +161,9 @@ view Lamp(frame: Frame, light: Light, on.grab: F64) {
       "‹ drag ›"
     </text>
   }
+
+  // An element keeps a pointer that strays off it only if it has a handler for moves, even an empty
+  // one. They bubble up to the drawing, which follows them.
   <rect
     class="lamp"
     x={in_cm(light.distance - light.width / 2)}
@@ -198,9 +201,14 @@ view Stand(kiosk: Kiosk, travelers: [Traveler], children: view()) {
 view Measures() {
   live height = in_cm(trial.shown.height)
 
-  <path class="dimension" d="M-7 {-@height} H-36 M-32 {-@height} V0"/>
-  <text class="measure" x="-36" y={-@height / 2.0}>{state.unit.show(trial.shown.height)}</text>
-  <text class="measure" x="-36" y={-@height / 2.0} dy="1.3em">
+  <path
+    class="dimension"
+    d="M-7 {-@height} H{-measures_offset} M{4.0 - measures_offset} {-@height} V0"
+  />
+  <text class="measure" x={-measures_offset} y={-@height / 2.0}>
+    {state.unit.show(trial.shown.height)}
+  </text>
+  <text class="measure" x={-measures_offset} y={-@height / 2.0} dy="1.3em">
     "{Unit.degrees.show(trial.shown.tilt)} tilt"
   </text>
 }
