@@ -1,10 +1,33 @@
-import test_tabs { css, open_tab }
+import test_tabs { css, open_tab, wait }
 import ./fixtures { at, fixed_at, hall, sam, simple, tia }
-import ./page_helpers { headline, link_to, open_example, open_with }
+import ./page_helpers { answer, enter, headline, link_to, open_example, open_with }
 import ./plan { Light, Mount, Plan, Screen, Shelf, Traveler }
 import ./units { cm }
 
 with test_tabs
+
+test "README.md's example runs as it's shown" {
+  tab = open_tab("/")
+  expect answer(tab) == [
+    "Mount it 105 cm high, tilted 20°",
+    "Everyone listed can see and touch the whole screen without glare at 3 of the mount's 45 "
+      + "settings. This one has the most room to spare.",
+  ]
+
+  enter(tab, "Shelf depth (cm)", "36")
+  expect answer(tab) == [
+    "No setting on this mount suits everyone",
+    "The closest is 115 cm high, tilted 10°. It leaves out Maya.",
+  ]
+
+  expect tab.texts(css(".answer li")) == ["Maya can't reach the top corners: 7.7 cm short."]
+  wait(1s)
+  expect tab.is_visible(
+    "Change its depth from 36 cm to 29 cm, and mount the screen 110 cm high, tilted 10°."
+  )
+  tab.click("Apply: A shallower shelf")
+  expect headline(tab) == "Mount it 110 cm high, tilted 10°"
+}
 
 test "an example and the choice of units last through a reload" {
   tab = open_tab("/")
